@@ -1,0 +1,232 @@
+// Finds the earliest or the latest date of every event.
+//
+// Each event starts at one end of the calendar. Whenever a constraint is broken, one event moves
+// inward, just past the days that the constraint rules out. When none is broken the dates are
+// themselves a solution, so they can't be narrowed further. This works because no scale runs
+// backward: moving one event inward never calls for another to move out.
+import ./calendar { Calendar, Day }
+import ./constraints {
+  Constraint, Event, Gap, Pattern, are_in, is_about, is_solution, meets, never_runs_backward,
+}
+
+pub type Side = earliest | latest
+
+// A bound on this side leaves the day possible.
+pub spec fn allows(side: Side, bound: Int, day: Int) -> Bool {
+  match side {
+    :earliest => bound <= day
+    :latest => day <= bound
+  }
+}
+
+pub spec fn allow_all(side: Side, bounds: [Day], dates: [Day]) -> Bool {
+  bounds.size == dates.size
+    and every event in 0..dates.size { allows(side, bounds[event], dates[event]) }
+}
+
+// Each event's bound on one side, and the positions of the constraints that led to it.
+pub data Bounds { days: List<Day>, reasons: List<List<Size>> }
+
+// The event that has to move to mend a broken constraint.
+fn moved_by(constraint: Constraint, side: Side) -> Event {
+  match constraint {
+    :not_before(event, _) | :not_after(event, _) | :falls_on(event, _) => event
+    :gap(gap) => if side is :earliest { gap.to } else { gap.from }
+  }
+}
+
+// The event whose bound decides where the move ends. A date on the same side decides that alone.
+fn cause_of(constraint: Constraint, side: Side) -> Event? {
+  match constraint {
+    :not_before(event, _) => if side is :earliest { none } else { event }
+    :not_after(event, _) => if side is :earliest { event } else { none }
+    :falls_on(event, _) => event
+    :gap(gap) => if side is :earliest { gap.from } else { gap.to }
+  }
+}
+
+fn nearest_match(calendar: Calendar, side: Side, bound: Day, pattern: Pattern) -> Day? {
+  proved require bound <= calendar.last_day()
+  claim if result is some(day) { day <= calendar.last_day() }
+  claim every day in 0..=calendar.last_day() {
+    if allows(side, bound, day) and pattern.matches(calendar, day) {
+      result is some(nearest) and allows(side, nearest, day)
+    }
+  }
+
+  match side {
+    :earliest => for day in bound..calendar.last_day() + 1 {
+      if pattern.matches(calendar, day) { return day }
+    }
+    :latest => for day in reverse 0..bound + 1 {
+      if pattern.matches(calendar, day) { return day }
+    }
+  }
+
+  none
+}
+
+fn nearest_across(calendar: Calendar, side: Side, bounds: [Day], gap: Gap) -> Day? {
+  proved require are_in(calendar, bounds)
+  claim if result is some(day) { day <= calendar.last_day() }
+  claim every dates: [Day] {
+    if allow_all(side, bounds, dates) and meets(calendar, dates, :gap(gap)) {
+      result is some(nearest) and allows(side, nearest, dates[moved_by(:gap(gap), side)])
+    }
+  }
+
+  Gap { from, to, scale, at_least } = gap
+  day = match side {
+    :earliest =>
+      scale.first_day_reaching(calendar, scale.reading(calendar, bounds[from]) + at_least)
+    :latest =>
+      scale.first_day_reaching(calendar, scale.reading(calendar, bounds[to]) - at_least + 1) - 1
+  }
+
+  if 0 <= day <= calendar.last_day() { day } else { none }
+}
+
+// Returns the day to which a broken constraint pushes its event, or none if no day will do.
+fn nearest_day(calendar: Calendar, side: Side, bounds: [Day], broken: Constraint) -> Day? {
+  proved require are_in(calendar, bounds) and is_about(broken, bounds.size)
+  proved require not meets(calendar, bounds, broken)
+  claim if result is some(day) { day <= calendar.last_day() }
+  claim every dates: [Day] {
+    if allow_all(side, bounds, dates) and meets(calendar, dates, broken) {
+      result is some(nearest) and allows(side, nearest, dates[moved_by(broken, side)])
+    }
+  }
+
+  match broken {
+    :not_before(_, day) => if side is :earliest and day <= calendar.last_day() { day } else { none }
+    :not_after(_, day) => if side is :latest { day } else { none }
+    :falls_on(event, pattern) => nearest_match(calendar, side, bounds[event], pattern)
+    :gap(gap) => nearest_across(calendar, side, bounds, gap)
+  }
+}
+
+// These constraints, given by position, can't all be met. Some of them may be needless.
+pub data Contradiction { reasons: List<Size> }
+
+// No solution lies outside the bounds.
+pub spec fn leave_room(
+  calendar: Calendar,
+  side: Side,
+  bounds: [Day],
+  constraints: [Constraint],
+) -> Bool {
+  every dates: [Day] {
+    if dates.size == bounds.size and is_solution(calendar, dates, constraints) {
+      allow_all(side, bounds, dates)
+    }
+  }
+}
+
+pub spec fn is_impossible(calendar: Calendar, event_count: Int, constraints: [Constraint]) -> Bool {
+  every dates: [Day] {
+    dates.size != event_count or not is_solution(calendar, dates, constraints)
+  }
+}
+
+// Mends a constraint if it's broken, and returns the event that moved.
+fn Bounds.mend(
+  edit self,
+  calendar: Calendar,
+  side: Side,
+  constraints: [Constraint],
+  at: Size,
+) -> Event? {
+  proved require are_in(calendar, @days) and leave_room(calendar, side, @days, constraints)
+  claim @days.size == old @days.size
+  claim if fails { is_impossible(calendar, @days.size, constraints) }
+  claim are_in(calendar, @days) and leave_room(calendar, side, @days, constraints)
+  claim if succeeds and result is none {
+    @days == old @days and meets(calendar, @days, constraints[at])
+  }
+
+  constraint = constraints[at]
+  if constraint.holds(calendar, @days) { return none }
+
+  moved = moved_by(constraint, side)
+  match cause_of(constraint, side) {
+    none => @reasons[moved].clear()
+    some(cause) => if cause != moved { @reasons[moved] = @reasons[cause] }
+  }
+
+  @reasons[moved].push_unique(at)
+  day = nearest_day(calendar, side, @days, constraint)
+    else fail Contradiction { reasons: @reasons[moved] }
+  @days[moved] = day
+  moved
+}
+
+// Mends each of the chosen constraints in turn, and returns the last event that moved.
+fn Bounds.sweep(
+  edit self,
+  calendar: Calendar,
+  side: Side,
+  constraints: [Constraint],
+  chosen: [Size],
+) -> Event? {
+  proved require are_in(calendar, @days) and leave_room(calendar, side, @days, constraints)
+  claim @days.size == old @days.size
+  claim if fails { is_impossible(calendar, @days.size, constraints) }
+  claim are_in(calendar, @days) and leave_room(calendar, side, @days, constraints)
+  claim if succeeds and result is none {
+    every at in chosen { meets(calendar, @days, constraints[at]) }
+  }
+
+  var last_moved: Event? = none
+  for done, at in chosen {
+    invariant @days.size == old @days.size
+    invariant are_in(calendar, @days) and leave_room(calendar, side, @days, constraints)
+    invariant if last_moved is none {
+      every i in 0..done { meets(calendar, @days, constraints[chosen[i]]) }
+    }
+
+    if @mend(calendar, side, constraints, at) is some(moved) { last_moved = moved }
+  }
+
+  last_moved
+}
+
+pub fn narrow(
+  calendar: Calendar,
+  side: Side,
+  event_count: Size,
+  constraints: [Constraint],
+) -> Bounds {
+  // A date that satisfies all the constraints is never ruled out.
+  claim if succeeds {
+    result.days.size == event_count and leave_room(calendar, side, result.days, constraints)
+  }
+
+  // Every bound can be reached, so none is looser than it has to be.
+  claim if succeeds { is_solution(calendar, result.days, constraints) }
+
+  // There's no false alarm.
+  claim if fails { is_impossible(calendar, event_count, constraints) }
+
+  edge: Day = if side is :earliest { 0 } else { calendar.last_day() }
+  var bounds = Bounds {
+    days: List.filled(event_count, edge),
+    reasons: List.filled(event_count, List<Size>()),
+  }
+
+  everything = List.filled_by(constraints.size, at => Size(at))
+  loop {
+    invariant bounds.days.size == event_count
+    invariant are_in(calendar, bounds.days) and leave_room(calendar, side, bounds.days, constraints)
+
+    moved = bounds.sweep(calendar, side, constraints, everything) else return bounds
+
+    // Constraints that contradict each other in a circle can chase an event across the whole
+    // calendar, a day at a time. So settle those behind the last move without dragging the rest.
+    circle = copy bounds.reasons[moved]
+    while bounds.sweep(calendar, side, constraints, circle) is not none {
+      invariant bounds.days.size == event_count
+      invariant are_in(calendar, bounds.days)
+        and leave_room(calendar, side, bounds.days, constraints)
+    }
+  }
+}

@@ -1,0 +1,70 @@
+fn days_apart(from: Event, to: Event, at_least: i32) -> Constraint {
+  :gap(Gap { from, to, scale: :days, at_least })
+}
+
+test "bounds pass along gaps and patterns, and keep their reasons" {
+  calendar = Calendar.load(1952, 1952)
+  given: List<Constraint> = [
+    :falls_on(1, :weekday(6)),
+    days_apart(0, 1, 10),
+    :not_before(0, 31),
+    :not_after(1, 99),
+    :not_before(0, 5),
+  ]
+
+  earliest = narrow(calendar, :earliest, 2, given)
+  expect earliest.days.map(day => calendar.format(day)) == ["1952-02-01", "1952-02-17"]
+  expect earliest.reasons == [[2], [2, 1, 0]]
+
+  latest = narrow(calendar, :latest, 2, given)
+  expect latest.days.map(day => calendar.format(day)) == ["1952-03-27", "1952-04-06"]
+  expect latest.reasons == [[3, 0, 1], [3, 0]]
+}
+
+test "a circle is found quickly, however many events follow it" {
+  calendar = Calendar.load(1900, 1999)
+  var given = [days_apart(0, 1, 1), days_apart(1, 0, 1)].map(constraint => constraint)
+  for event in 2..2000 { given.push(days_apart(0, event, 1)) }
+
+  _ = narrow(calendar, each(Side.all), 2000, given) catch Contradiction { reasons } {
+    expect reasons.has(0) and reasons.has(1)
+    return
+  }
+
+  panic("the circle was missed")
+}
+
+test "a bound's reasons are enough to give it, and a contradiction's to contradict" (
+  side: Side,
+  steps: List<Step>,
+) {
+  calendar = Calendar.load(1951, 1953)
+  given = steps.map(step => step.constraint())
+  bounds = narrow(calendar, side, 4, given) catch Contradiction { reasons } {
+    expect narrow(calendar, side, 4, reasons.map(at => given[at])) fails Contradiction { .. }
+    return
+  }
+
+  for event, reasons in bounds.reasons {
+    expect narrow(calendar, side, 4, reasons.map(at => given[at])).days[event] == bounds.days[event]
+  }
+}
+
+type FewEvents = Int where 0 <= it < 4
+type FewDays = Int where 0 <= it < 1096
+type FewUnits = i32 where -3 <= it <= 3
+
+type Step =
+  | not_before(FewEvents, FewDays)
+  | not_after(FewEvents, FewDays)
+  | falls_on(FewEvents, Pattern)
+  | gap(FewEvents, FewEvents, constraints.Scale, FewUnits)
+
+fn Step.constraint(self) -> Constraint {
+  match self {
+    :not_before(event, day) => :not_before(event, day)
+    :not_after(event, day) => :not_after(event, day)
+    :falls_on(event, pattern) => :falls_on(event, pattern)
+    :gap(from, to, scale, at_least) => :gap(Gap { from, to, scale, at_least })
+  }
+}
