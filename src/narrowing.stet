@@ -230,3 +230,19 @@ pub fn narrow(
     }
   }
 }
+
+// Adding constraints, anywhere in the list, never widens a range.
+pub proof fn more_never_widens(
+  calendar: Calendar,
+  side: Side,
+  event_count: Size,
+  fewer: [Constraint],
+  more: [Constraint],
+) {
+  require every constraint in fewer { more.has(constraint) }
+  claim if narrow(calendar, side, event_count, fewer) returns before {
+    if narrow(calendar, side, event_count, more) returns after {
+      allow_all(side, before.days, after.days)
+    }
+  }
+}
