@@ -48,6 +48,7 @@ fn cause_of(constraint: Constraint, side: Side) -> Event? {
 fn nearest_match(calendar: Calendar, side: Side, bound: Day, pattern: Pattern) -> Day? {
   proved require bound <= calendar.last_day()
   claim if result is some(day) { day <= calendar.last_day() }
+  claim if result is some(day) { allows(side, bound, day) and pattern.matches(calendar, day) }
   claim every day in 0..=calendar.last_day() {
     if allows(side, bound, day) and pattern.matches(calendar, day) {
       result is some(nearest) and allows(side, nearest, day)
@@ -67,8 +68,10 @@ fn nearest_match(calendar: Calendar, side: Side, bound: Day, pattern: Pattern) -
 }
 
 fn nearest_across(calendar: Calendar, side: Side, bounds: [Day], gap: Gap) -> Day? {
-  proved require are_in(calendar, bounds)
+  proved require are_in(calendar, bounds) and is_about(:gap(gap), bounds.size)
+  proved require not meets(calendar, bounds, :gap(gap))
   claim if result is some(day) { day <= calendar.last_day() }
+  claim if result is some(day) { not allows(side, day, bounds[moved_by(:gap(gap), side)]) }
   claim every dates: [Day] {
     if allow_all(side, bounds, dates) and meets(calendar, dates, :gap(gap)) {
       result is some(nearest) and allows(side, nearest, dates[moved_by(:gap(gap), side)])
@@ -91,6 +94,7 @@ fn nearest_day(calendar: Calendar, side: Side, bounds: [Day], broken: Constraint
   proved require are_in(calendar, bounds) and is_about(broken, bounds.size)
   proved require not meets(calendar, bounds, broken)
   claim if result is some(day) { day <= calendar.last_day() }
+  claim if result is some(day) { not allows(side, day, bounds[moved_by(broken, side)]) }
   claim every dates: [Day] {
     if allow_all(side, bounds, dates) and meets(calendar, dates, broken) {
       result is some(nearest) and allows(side, nearest, dates[moved_by(broken, side)])
@@ -128,6 +132,11 @@ pub spec fn is_impossible(calendar: Calendar, event_count: Int, constraints: [Co
   }
 }
 
+// How many days the bounds could still move, in all. Every move uses some up.
+spec fn room_left(calendar: Calendar, side: Side, bounds: [Day]) -> Int {
+  bounds.sum(day => if side is :earliest { calendar.last_day() - day } else { day })
+}
+
 // Mends a constraint if it's broken, and returns the event that moved.
 fn Bounds.mend(
   edit self,
@@ -142,6 +151,10 @@ fn Bounds.mend(
   claim are_in(calendar, @days) and leave_room(calendar, side, @days, constraints)
   claim if succeeds and result is none {
     @days == old @days and meets(calendar, @days, constraints[at])
+  }
+
+  claim if succeeds and result is not none {
+    room_left(calendar, side, @days) < room_left(calendar, side, old @days)
   }
 
   constraint = constraints[at]
@@ -176,12 +189,22 @@ fn Bounds.sweep(
     every at in chosen { meets(calendar, @days, constraints[at]) }
   }
 
+  claim if succeeds and result is not none {
+    room_left(calendar, side, @days) < room_left(calendar, side, old @days)
+  }
+
   var last_moved: Event? = none
   for done, at in chosen {
     invariant @days.size == old @days.size
     invariant are_in(calendar, @days) and leave_room(calendar, side, @days, constraints)
     invariant if last_moved is none {
       every i in 0..done { meets(calendar, @days, constraints[chosen[i]]) }
+    }
+
+    invariant if last_moved is none {
+      @days == old @days
+    } else {
+      room_left(calendar, side, @days) < room_left(calendar, side, old @days)
     }
 
     if @mend(calendar, side, constraints, at) is some(moved) { last_moved = moved }
@@ -207,6 +230,8 @@ pub fn narrow(
   // There's no false alarm.
   claim if fails { is_impossible(calendar, event_count, constraints) }
 
+  claim terminates
+
   edge: Day = if side is :earliest { 0 } else { calendar.last_day() }
   var bounds = Bounds {
     days: List.filled(event_count, edge),
@@ -215,6 +240,7 @@ pub fn narrow(
 
   everything = List.filled_by(constraints.size, at => Size(at))
   loop {
+    decreases room_left(calendar, side, bounds.days)
     invariant bounds.days.size == event_count
     invariant are_in(calendar, bounds.days) and leave_room(calendar, side, bounds.days, constraints)
 
@@ -223,7 +249,10 @@ pub fn narrow(
     // Constraints that contradict each other in a circle can chase an event across the whole
     // calendar, a day at a time. So settle those behind the last move without dragging the rest.
     circle = copy bounds.reasons[moved]
+    spec room = room_left(calendar, side, bounds.days)
     while bounds.sweep(calendar, side, constraints, circle) is not none {
+      decreases room_left(calendar, side, bounds.days)
+      invariant room_left(calendar, side, bounds.days) <= room
       invariant bounds.days.size == event_count
       invariant are_in(calendar, bounds.days)
         and leave_room(calendar, side, bounds.days, constraints)
