@@ -1,0 +1,43 @@
+import time { Date }
+
+// Checks a phrase on every day of three years, against a rule that uses Stet's own calendar.
+fn check_dating(phrase: Str, rule: fn(Date) -> Bool) {
+  calendar = Calendar.load(1951, 1953)
+  meaning = read_dating(calendar, 0, phrase.words().list())
+  days = Date { year: 1951, month: 1, day: 1 }.through(Date { year: 1953, month: 12, day: 31 })
+  for day, date in days {
+    is_allowed = meaning.all(constraint => constraint.holds(calendar, [day]))
+    expect (phrase, date, is_allowed) == (phrase, date, rule(date))
+  }
+}
+
+test "dates allow just the days that they say" {
+  check_dating("in 1952", date => date.year == 1952)
+  check_dating("on 1952-02-29", date => "{date}" == "1952-02-29")
+  check_dating("before 1952", date => date.year < 1952)
+  check_dating("after march 1952", date => (date.year, date.month) > (1952, 3))
+  check_dating(
+    "between fall 1951 and 2 june 1952",
+    date => "1951-09-01" <= "{date}" <= "1952-06-02",
+  )
+}
+
+test "patterns allow just the days that they say" {
+  check_dating("in winter", date => date.month is 12 | 1 | 2)
+  check_dating("in may", date => date.month == 5)
+  check_dating("in november to march", date => date.month >= 11 or date.month <= 3)
+  check_dating("in spring to fall", date => 3 <= date.month <= 11)
+  check_dating("on a sunday", date => date.weekday() == 7)
+  check_dating("on monday", date => date.weekday() == 1)
+  check_dating("on 25 december", date => date.month == 12 and date.day == 25)
+  check_dating("on february 29th", date => date.month == 2 and date.day == 29)
+}
+
+test "a phrase that no day could fit is refused" {
+  calendar = Calendar.load(1951, 1953)
+  expect read_dating(calendar, 0, ["on", "30", "february"]) fails DateProblem.no_such_day
+  expect read_dating(calendar, 0, ["before", "1951"]) fails DateProblem.outside_calendar
+  expect read_dating(calendar, 0, ["after", "1953"]) fails DateProblem.outside_calendar
+  expect read_dating(calendar, 0, ["between", "1953", "and", "1952"]) fails PhraseProblem.backward
+  expect read_dating(calendar, 0, ["around", "1952"]) fails PhraseProblem.unknown_date
+}
