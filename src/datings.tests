@@ -38,6 +38,6 @@ test "a phrase that no day could fit is refused" {
   expect read_dating(calendar, 0, ["on", "30", "february"]) fails DateProblem.no_such_day
   expect read_dating(calendar, 0, ["before", "1951"]) fails DateProblem.outside_calendar
   expect read_dating(calendar, 0, ["after", "1953"]) fails DateProblem.outside_calendar
-  expect read_dating(calendar, 0, ["between", "1953", "and", "1952"]) fails PhraseProblem.backward
-  expect read_dating(calendar, 0, ["around", "1952"]) fails PhraseProblem.unknown_date
+  expect read_dating(calendar, 0, ["between", "1953", "and", "1952"]) fails DatingProblem.backward
+  expect read_dating(calendar, 0, ["around", "1952"]) fails DatingProblem.unknown_phrase
 }

@@ -1,18 +1,18 @@
-// Says what each phrase of a clue means, as constraints. Words are given in lower case, without
-// "the" or "of".
+// Says what a phrase that dates one event means, as constraints. Words are given in lower case,
+// without "the" or "of".
 import time
 import ./calendar { Calendar, Day }
 import ./constraints { Constraint, Event, Month, Pattern }
 import ./dates { DateProblem, day_of_month, month_named, months_named, read_date, weekday_named }
 
-pub table PhraseProblem | message: Str {
-  unknown_date          | "expected on, in, before, after or between and then a date, or a second [event]"
+pub table DatingProblem | message: Str {
+  unknown_phrase        | "expected on, in, before, after or between and then a date, or a second [event]"
   backward              | "the range runs backward"
 }
 
 // Reads a phrase that dates one event, such as "in spring 1953" or "on a Sunday".
 pub fn read_dating(calendar: Calendar, event: Event, words: [Str]) -> List<Constraint> {
-  [preposition, ..] = words else fail PhraseProblem.unknown_date
+  [preposition, ..] = words else fail DatingProblem.unknown_phrase
   rest = words[1..]
   match preposition {
     "in" | "on" => {
@@ -23,13 +23,13 @@ pub fn read_dating(calendar: Calendar, event: Event, words: [Str]) -> List<Const
     "before" => [:not_after(event, checked_day(calendar, read_date(calendar, rest).first - 1))]
     "after" => [:not_before(event, checked_day(calendar, read_date(calendar, rest).last + 1))]
     "between" => {
-      middle = rest.find("and") else fail PhraseProblem.unknown_date
+      middle = rest.find("and") else fail DatingProblem.unknown_phrase
       first = read_date(calendar, rest[..middle]).first
       last = read_date(calendar, rest[middle + 1..]).last
-      if first > last { fail PhraseProblem.backward }
+      if first > last { fail DatingProblem.backward }
       [:not_before(event, first), :not_after(event, last)]
     }
-    else => fail PhraseProblem.unknown_date
+    else => fail DatingProblem.unknown_phrase
   }
 }
 
