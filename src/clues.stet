@@ -1,0 +1,118 @@
+// Reads a file of clues, one on each line:
+//
+//     SOURCE (CITATION): [EVENT] PHRASE
+//     SOURCE (CITATION): [EVENT] PHRASE [OTHER EVENT]
+import printf
+import unicode
+import ./calendar { Calendar }
+import ./constraints { Constraint, Event }
+import ./dates { DateProblem }
+import ./datings { DatingProblem, read_dating }
+import ./relations { RelationProblem, read_relation }
+
+pub data Clue {
+  line: Int,
+  credit: Text,     // the source as it was typed, with any citation
+  source: Text,     // the same for every clue from one narrator or document
+  statement: Text,  // the rest of the line
+  event: Event,
+  other: Event?,
+  meaning: List<Constraint>,
+}
+
+// Each event's name is as it was first typed.
+pub data Archive { events: List<Text>, clues: List<Clue> }
+
+pub data BadLine { line: Int, message: Text }
+pub data BadLines { lines: List<BadLine> }
+
+table LineProblem | message: Str {
+  not_utf8        | "the line isn't UTF-8"
+  no_source       | "expected a source and a colon before the first [event]"
+  bad_brackets    | "expected [event] and a phrase, or [event], a phrase and [other event]"
+  same_event      | "an event can't be dated from itself"
+}
+
+// Makes typed text safe to print, with one space between its words.
+fn tidy(text: Str) -> Text { printf.replace_control_chars(unicode.words(text).join(" ")) }
+
+// Word processors curl apostrophes, which mustn't turn one name into two.
+fn key_of(name: Str) -> Text { unicode.name_key(name).replace("’", "'") }
+
+// The names of the events so far, and the event that each key stands for.
+type Names { typed: List<Text> = [], by_key: Map<Text, Event> = Map() }
+
+fn Names.event(edit self, name: Str) -> Event {
+  if name.is_blank() { fail LineProblem.bad_brackets }
+  event = @by_key.get_or_insert(key_of(name), @typed.size)
+  if event == @typed.size { @typed.push(name.trim()) }
+  event
+}
+
+// Splits "NAME] REST" at its only closing bracket.
+fn close_bracket(text: Str) -> (Str, Str) {
+  [name, rest] = text.split(']').list() else fail LineProblem.bad_brackets
+  (name, rest)
+}
+
+fn phrase_words(phrase: Str) -> List<Str> {
+  phrase.words().map(word => word.trim_suffix(",")).filter(word => word is not "the" | "of")
+}
+
+fn read_clue(calendar: Calendar, edit names: Names, line: Int, text: Str) -> Clue {
+  start = text.find('[') else fail LineProblem.bad_brackets
+  credit = (text[..start].trim().strip_suffix(":") else fail LineProblem.no_source).trim()
+  source = key_of(credit.cut('(').0)
+  if source.is_empty() { fail LineProblem.no_source }
+
+  parts = text[start + 1..].split('[').list()
+  (name, typed_phrase) = close_bracket(parts[0])
+  event = names.event(name)
+  other: Event? = match parts {
+    [_] => none
+    [_, last] if close_bracket(last) is (other_name, "") => names.event(other_name)
+    else => fail LineProblem.bad_brackets
+  }
+
+  if other == event { fail LineProblem.same_event }
+  phrase = typed_phrase.lower_ascii()
+  meaning = match other {
+    none => read_dating(calendar, event, phrase_words(phrase))
+    some(related) => read_relation(event, phrase_words(phrase), related)
+  }
+
+  Clue { line, credit, source, statement: text[start..], event, other, meaning }
+}
+
+// Fails with every line that isn't a clue, a comment or blank.
+pub fn read_archive(calendar: Calendar, contents: [u8]) -> Archive {
+  var names = Names {}, clues = List<Clue>(), bad_lines = List<BadLine>()
+  for index, bytes in split_lines(contents) {
+    line = index + 1
+    {
+      text = tidy(bytes.utf8() else fail LineProblem.not_utf8)
+      if not text.is_empty() and not text.starts_with("#") {
+        clues.push(read_clue(calendar, edit names, line, text))
+      }
+    } catch problem {
+      message = match problem {
+        LineProblem(it) => it.message
+        DateProblem(it) => it.message
+        DatingProblem(it) => it.message
+        RelationProblem(it) => it.message
+      }
+
+      bad_lines.push(BadLine { line, message })
+    }
+  }
+
+  if not bad_lines.is_empty() { fail BadLines { lines: bad_lines } }
+  Archive { events: names.typed, clues }
+}
+
+// A lone CR ends a line too. Otherwise a file of them that began with a comment would be all
+// comment.
+fn split_lines(contents: [u8]) -> List<List<u8>> {
+  unmarked = contents.strip_prefix("\u{feff}") else contents
+  unmarked.replace("\r\n", "\n").replace("\r", "\n").split('\n').map(line => copy line)
+}

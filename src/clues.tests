@@ -1,0 +1,89 @@
+fn read(text: [u8]) -> Archive { read_archive(Calendar.load(1950, 1959), text) }
+
+fn complaints(text: [u8]) -> List<(Int, Text)> {
+  _ = read(text) catch BadLines(e) { return e.lines.map(bad => (bad.line, bad.message)) }
+  []
+}
+
+test "a clue keeps its line, its source and its words" {
+  archive =
+    read("# Tape 3\n\nAgnes (tape 3, 12:40):  [we moved] The Spring after [the mill closed]\n")
+  expect archive.events == ["we moved", "the mill closed"]
+  expect archive.clues == [
+    Clue {
+      line: 3,
+      credit: "Agnes (tape 3, 12:40)",
+      source: "agnes",
+      statement: "[we moved] The Spring after [the mill closed]",
+      event: 0,
+      other: 1,
+      meaning: read_relation(0, ["spring", "after"], 1),
+    },
+  ]
+}
+
+test "names match whatever their case, spacing and apostrophes" {
+  archive = read("A: [Hélène's wedding] in 1952\na (p. 2): [ HE\u{301}LÈNE’S \t wedding ] in May")
+  expect archive.events == ["Hélène's wedding"]
+  expect archive.clues[0].source == archive.clues[1].source
+}
+
+test "dates may have commas, and the words the and of" {
+  archive = read("A: [x] on October 17, 1952\nA: [x] on the 17th of October 1952")
+  expect archive.clues[0].meaning == archive.clues[1].meaning
+}
+
+test "a byte-order mark and any kind of line ending are accepted" {
+  ending = each("\n", "\r\n", "\r")
+  archive = read("\u{feff}# Notes{ending}A: [x] in 1952{ending}B: [y] in 1953{ending}")
+  expect archive.clues.map(clue => clue.line) == [2, 3]
+}
+
+test "a control character never reaches the terminal" {
+  expect read("A: [x\u{1b}c] in 1952").events == ["x\u{fffd}c"]
+}
+
+test "every bad line is reported" {
+  expect complaints(concat([
+    "[x] in 1952\nA: [x] in 1952\nA: [x] in 52\n",
+    [0xff],
+    "\nA: [x] after [X]",
+  ]))
+    == [
+      (1, LineProblem.no_source.message),
+      (3, DateProblem.not_a_date.message),
+      (4, LineProblem.not_utf8.message),
+      (5, LineProblem.same_event.message),
+    ]
+
+  for line in [
+    "A: x in 1952",
+    "A: [] in 1952",
+    "A: [x in 1952",
+    "A: [x] after [y] maybe",
+    "A: [x] after [y] [z]",
+  ] {
+    expect complaints(line) == [(1, LineProblem.bad_brackets.message)]
+  }
+}
+
+const pieces: List<Text> = [
+  "", "[", "in", "at", "age", "from", "after", "between", "and", "to", "2", "18446744073709551615",
+  "1952", "years", "winter", "February", "éé",
+]
+
+test "any phrase of up to four words is either a clue or a complaint" {
+  calendar = Calendar.load(1950, 1959)
+  pairs = pieces.flat_map(first => pieces.map(second => "{first} {second}"))
+  ending = each("", "[y]")
+  for start in pairs {
+    for rest in pairs {
+      archive = read_archive(calendar, "A: [x] {start} {rest} {ending}") catch e {
+        expect e.lines.size == 1
+        continue
+      }
+
+      expect archive.clues.size == 1 and archive.clues[0].meaning.size > 0
+    }
+  }
+}
