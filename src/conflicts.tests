@@ -1,0 +1,92 @@
+import random
+import ./clues { read_archive }
+import ./samples { Line, Lines, archive_of, sample_calendar }
+
+fn findings_in(lines: [Str]) -> Findings {
+  calendar = sample_calendar()
+  find_conflicts(calendar, read_archive(calendar, lines.join("\n")))
+}
+
+test "two against one wins nothing" {
+  expect findings_in(["Ann: [a] in 1952", "Bob: [a] in 1953", "Cy: [a] in 1953", "Di: [a] in May"])
+    == Findings { conflicts: [[0, 1], [0, 2]], undisputed: [3] }
+}
+
+test "a conflict can run through several events" {
+  expect findings_in([
+    "Ann: [mill] in 1952",
+    "Bob: [move] the spring after [mill]",
+    "Bob: [fire] after [move]",
+    "Cy: [move] in 1955",
+  ]) == Findings { conflicts: [[0, 1, 3]], undisputed: [2] }
+}
+
+test "a narrator's clues are tried together, even from different conflicts" {
+  findings = findings_in([
+    "Ann: [a] in 1952",
+    "Bob: [a] in 1950",
+    "Ann: [b] in 1953",
+    "Cy: [b] in 1955",
+    "Di: [c] 3 years after [a]",
+    "Di: [c] before [b]",
+  ])
+  expect findings.conflicts.has([0, 2, 4, 5]) and findings.undisputed == []
+}
+
+test "a narrator can contradict herself, and a clue can be impossible alone" {
+  expect findings_in(["Ann: [a] before [b]", "Ann: [b] before [a]", "Ann: [c] 99 years after [d]"])
+    == Findings { conflicts: [[0, 1], [2]], undisputed: [] }
+}
+
+fn agree(calendar: Calendar, archive: Archive, chosen: [ClueId]) -> Bool {
+  // The search asks about the earliest dates, so this asks about the latest.
+  _ = narrow_by(calendar, archive, :latest, chosen) catch _ { return false }
+  true
+}
+
+test "conflicts are real and minimal, and every other clue is kept" (lines: Lines) {
+  calendar = sample_calendar()
+  archive = archive_of(calendar, lines)
+  Findings { conflicts, undisputed } = find_conflicts(calendar, archive)
+  for conflict in conflicts {
+    expect not agree(calendar, archive, conflict)
+    for left_out in conflict {
+      expect agree(calendar, archive, conflict.filter(id => id != left_out))
+    }
+  }
+
+  expect agree(calendar, archive, undisputed)
+  for id in 0..lines.size {
+    expect undisputed.has(id) != conflicts.any(conflict => conflict.has(id))
+  }
+}
+
+test "there's room for every clue, every narrator and every side of a conflict" (lines: Lines) {
+  calendar = sample_calendar()
+  archive = archive_of(calendar, lines)
+  Findings { conflicts, undisputed } = find_conflicts(calendar, archive)
+  ids = List.filled_by(lines.size, id => ClueId(id))
+  for id, line in lines {
+    expect agree(calendar, archive, undisputed + [id])
+    testimony = ids.filter(other => lines[other].narrator == line.narrator)
+    expect agree(calendar, archive, undisputed + testimony) == agree(calendar, archive, testimony)
+  }
+
+  for conflict in conflicts {
+    for left_out in conflict {
+      expect agree(calendar, archive, undisputed + conflict.filter(id => id != left_out))
+    }
+  }
+}
+
+fn undisputed_texts(calendar: Calendar, lines: [Line]) -> List<Text> {
+  findings = find_conflicts(calendar, archive_of(calendar, lines))
+  findings.undisputed.map(id => lines[id].text()).sorted()
+}
+
+test "being entered first is no advantage" (lines: Lines, seed: u8) {
+  calendar = sample_calendar()
+  var shuffled = copy lines, rng = random.new(seed)
+  rng.shuffle(edit shuffled)
+  expect undisputed_texts(calendar, shuffled) == undisputed_texts(calendar, lines)
+}
