@@ -1,0 +1,66 @@
+// Works out each event's range from the clues that nobody disputes.
+import graph { Graph }
+import ./calendar { Calendar, Day }
+import ./clues { Archive }
+import ./conflicts { ClueId, narrow_by }
+import ./constraints { Event }
+import ./narrowing { Side }
+
+pub data Bound { day: Day, reasons: List<ClueId> }
+
+// A side is none if no date limits it.
+pub data Range { earliest: Bound?, latest: Bound? }
+
+// Says which events are limited on this side by a date that somebody gave. The others are only
+// limited by the end of the calendar, which isn't worth showing.
+fn anchored(archive: Archive, side: Side, chosen: [ClueId]) -> List<Bool> {
+  var dated = List<Int>(), pushes = List<(Int, Int)>()
+  for constraint in chosen.flat_map(id => archive.clues[id].meaning) {
+    match constraint {
+      :not_before(event, _) => if side is :earliest { dated.push(event) }
+      :not_after(event, _) => if side is :latest { dated.push(event) }
+      :gap(gap) =>
+        pushes.push(if side is :earliest { (gap.from, gap.to) } else { (gap.to, gap.from) })
+      :falls_on(_, _) => {}
+    }
+  }
+
+  links = Graph.from_edges(archive.events.size, pushes) else panic("a clue's event is missing")
+  links.reached(dated)
+}
+
+// Returns each event's bound on one side. The chosen clues have to be consistent.
+pub fn bounds_from(
+  calendar: Calendar,
+  archive: Archive,
+  side: Side,
+  chosen: [ClueId],
+) -> List<Bound?> {
+  bounds = narrow_by(calendar, archive, side, chosen) catch _ { panic("the clues conflict") }
+  is_anchored = anchored(archive, side, chosen)
+  List.filled_by(archive.events.size, event => if is_anchored[event] {
+    Bound { day: bounds.days[event], reasons: bounds.reasons[event] }
+  } else {
+    none
+  })
+}
+
+// Returns a range for each event. The chosen clues have to be consistent.
+pub fn ranges_from(calendar: Calendar, archive: Archive, chosen: [ClueId]) -> List<Range> {
+  earliest = bounds_from(calendar, archive, :earliest, chosen)
+  latest = bounds_from(calendar, archive, :latest, chosen)
+  List.filled_by(archive.events.size, event => Range {
+    earliest: earliest[event],
+    latest: latest[event],
+  })
+}
+
+// Orders events by their first known day, then their last, and then their names. Those with no
+// date come last.
+pub fn in_date_order(archive: Archive, ranges: [Range]) -> List<Event> {
+  List.filled_by(ranges.size, event => Event(event)).sorted_by(event => {
+    Range { earliest, latest } = ranges[event]
+    last: Int = latest?.day else Int.max_value()
+    (earliest?.day else last, last, archive.events[event][..])
+  })
+}
