@@ -11,6 +11,17 @@ pub data Bound { day: Day, reasons: List<ClueId> }
 // A side is none if no date limits it.
 pub data Range { earliest: Bound?, latest: Bound? }
 
+// Returns none if the range is open on both sides.
+pub fn Range.describe(self, calendar: Calendar) -> Text? {
+  match (@earliest?.day, @latest?.day) {
+    (some(first), some(last)) if first == last => calendar.format(first)
+    (some(first), some(last)) => "{calendar.format(first)} to {calendar.format(last)}"
+    (some(first), none) => "{calendar.format(first)} or later"
+    (none, some(last)) => "{calendar.format(last)} or earlier"
+    (none, none) => none
+  }
+}
+
 // Says which events are limited on this side by a date that somebody gave. The others are only
 // limited by the end of the calendar, which isn't worth showing.
 fn anchored(archive: Archive, side: Side, chosen: [ClueId]) -> List<Bool> {

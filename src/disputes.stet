@@ -1,0 +1,92 @@
+// Sets conflicting recollections side by side, with a column for each source.
+import graph { Graph }
+import unicode
+import unicode/wrapping
+import ./calendar { Calendar }
+import ./clues { Archive }
+import ./conflicts { ClueId }
+import ./timeline { ranges_from }
+
+const page_width = 100
+const columns_per_page = 3
+const indent = "    "
+const divider = "  |  "
+
+// Conflicts that share clues. They're shown together, so that whichever clue the search happened to
+// reuse doesn't look like the odd one out.
+pub data Dispute { clues: List<ClueId>, conflicts: List<List<ClueId>> }
+
+pub fn group_conflicts(clue_count: Size, conflicts: [List<ClueId>]) -> List<Dispute> {
+  edges: List<(Int, Int)> =
+    conflicts.flat_map(conflict => conflict.map(id => (Int(conflict[0]), Int(id))))
+  links = Graph.from_edges(clue_count, edges) else panic("a conflict's clue is missing")
+  groups = links.connected_components()
+  conflicts.group_by(conflict => groups.root_of(conflict[0])).map((_, related) => Dispute {
+    clues: Set.of(related.flat_map(conflict => conflict)).keys().sorted(),
+    conflicts: related,
+  })
+}
+
+fn wrap(text: Str, width: Int) -> List<Text> {
+  wrapping.at_spaces(text, F64(width), word => F64(unicode.display_width(word)))
+}
+
+fn column_of(archive: Archive, ids: [ClueId], width: Int) -> List<Text> {
+  var rows = List<Text>()
+  for id in ids {
+    clue = archive.clues[id]
+    if not rows.is_empty() { rows.push("") }
+    rows.append(wrap("line {clue.line}, {clue.credit}:", width))
+    rows.append(wrap(clue.statement, width))
+  }
+
+  rows
+}
+
+fn side_by_side(columns: [List<Text>]) -> Text {
+  widths = columns.map(rows => rows.map(row => unicode.display_width(row)).max() else 0)
+  var text = ""
+  for row in 0..(columns.map(rows => rows.size).max() else 0) {
+    cells =
+      List.filled_by(columns.size, at => unicode.pad_end(columns[at].get(row) else "", widths[at]))
+    text.add("{indent}{cells.join(divider).trim_end()}\n")
+  }
+
+  text
+}
+
+// Says what the rest of a conflict makes of one clue's event, if it dates it at all.
+fn without(calendar: Calendar, archive: Archive, conflict: [ClueId], left_out: ClueId) -> Text? {
+  clue = archive.clues[left_out]
+  range = ranges_from(calendar, archive, conflict.filter(id => id != left_out))[clue.event]
+  "Without line {clue.line}, the others give [{archive.events[clue.event]}] {try range.describe(calendar)}."
+}
+
+fn explain(calendar: Calendar, archive: Archive, conflict: [ClueId]) -> Text {
+  lines = conflict.map(id => "{archive.clues[id].line}")
+  match lines {
+    [only] => "{indent}Line {only} doesn't fit in the calendar.\n"
+    [first, second] => "{indent}Lines {first} and {second} can't both be true.\n"
+    else => {
+      last = lines.size - 1
+      var text = "{indent}Lines {lines[..last].join(", ")} and {lines[last]} can't all be true.\n"
+      for id in conflict {
+        if without(calendar, archive, conflict, id) is some(note) { text.add("{indent}  {note}\n") }
+      }
+
+      text
+    }
+  }
+}
+
+pub fn Dispute.describe(self, calendar: Calendar, archive: Archive) -> Text {
+  by_source = @clues.group_by(id => archive.clues[id].source)
+  across = min(by_source.size, columns_per_page)
+  width = (page_width - indent.size - divider.size * (across - 1)) / across
+  columns = by_source.keys().sorted().map(source => column_of(archive, by_source[source], width))
+
+  var text = ""
+  for page in columns.chunks(across) { text.add("{side_by_side(page)}\n") }
+  for conflict in @conflicts { text.add(explain(calendar, archive, conflict)) }
+  text
+}

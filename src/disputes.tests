@@ -1,0 +1,63 @@
+import ./clues { read_archive }
+import ./conflicts { find_conflicts }
+import ./samples { sample_calendar }
+
+fn shown(lines: [Str]) -> Text {
+  calendar = sample_calendar()
+  archive = read_archive(calendar, lines.join("\n"))
+  disputes = group_conflicts(lines.size, find_conflicts(calendar, archive).conflicts)
+  disputes.map(dispute => dispute.describe(calendar, archive)).join("---\n")
+}
+
+test "conflicts that share a clue are one dispute" {
+  expect group_conflicts(8, [[0, 5], [1, 2], [3, 4], [4, 5]]) == [
+    Dispute { clues: [0, 3, 4, 5], conflicts: [[0, 5], [3, 4], [4, 5]] },
+    Dispute { clues: [1, 2], conflicts: [[1, 2]] },
+  ]
+}
+
+test "each source has a column, and each clue is set against the others" {
+  expect shown([
+    "Zoë (tape 1): [mill] in 1952",
+    "Bob: [move] in 1955",
+    "Zoë (tape 2): [move] the spring after [mill]",
+  ]) == """
+        line 2, Bob:    |  line 1, Zoë (tape 1):
+        [move] in 1955  |  [mill] in 1952
+                        |
+                        |  line 3, Zoë (tape 2):
+                        |  [move] the spring after [mill]
+
+        Lines 1, 2 and 3 can't all be true.
+          Without line 1, the others give [mill] 1954-03-01 to 1955-02-28.
+          Without line 2, the others give [move] 1952-03-01 to 1953-05-31.
+          Without line 3, the others give [move] 1955-01-01 to 1955-12-31.
+
+    """
+}
+
+test "long clues wrap, and a fourth source starts a new row" {
+  expect shown([
+    "Ann: [the mill closed for good] on 17 October 1952",
+    "Bob: [the mill closed for good] in 1953",
+    "Cy: [the mill closed for good] in 1953",
+    "Di: [the mill closed for good] in 1953",
+  ]) == """
+        line 1, Ann:                |  line 2, Bob:                |  line 3, Cy:
+        [the mill closed for good]  |  [the mill closed for good]  |  [the mill closed for good]
+        on 17 October 1952          |  in 1953                     |  in 1953
+
+        line 4, Di:
+        [the mill closed for good]
+        in 1953
+
+        Lines 1 and 2 can't both be true.
+        Lines 1 and 3 can't both be true.
+        Lines 1 and 4 can't both be true.
+
+    """
+}
+
+test "a clue that's impossible alone" {
+  expect shown(["Ann: [a] 99 years after [b]"]).ends_with("Line 1 doesn't fit in the calendar.\n")
+}
