@@ -74,7 +74,7 @@ fn Search.first_conflict(edit self, suspects: [ClueId]) -> List<ClueId> {
     var consistent_run = 0
     while consistent_run + 1 < inconsistent_run {
       middle = (consistent_run + inconsistent_run) / 2
-      if @is_consistent(members + suspects[..middle]) {
+      if @is_consistent(copy members + suspects[..middle]) {
         consistent_run = middle
       } else {
         inconsistent_run = middle

@@ -1,0 +1,17 @@
+import ./conflicts { find_conflicts }
+import ./samples { Lines, archive_of, sample_calendar }
+
+test "every clue is printed with its source, and a disputed one only among the conflicts" (
+  lines: Lines,
+) {
+  calendar = sample_calendar()
+  archive = archive_of(calendar, lines)
+  findings = find_conflicts(calendar, archive)
+  report = write_report(calendar, archive, findings)
+  (timeline, conflicts) = report.cut_text("\nCONFLICTS\n")
+  for id, line in lines {
+    credit = "line {id + 1}, {line.narrator.name}:"
+    expect timeline.contains(credit) == findings.undisputed.has(id)
+    expect (conflicts else "").contains(credit) != findings.undisputed.has(id)
+  }
+}
