@@ -8,9 +8,10 @@
 // Every choice here depends only on which sets of clues are consistent, and on an order that comes
 // from their words. So moving a line changes nothing, and nor does adding a clue that's in no
 // conflict. A search that took its conflicts straight from narrowing's reasons would lose that.
-import ./calendar { Calendar }
+import ./calendar { Calendar, Day }
 import ./clues { Archive }
-import ./narrowing { Bounds, Contradiction, Side, narrow }
+import ./constraints { are_in, is_solution }
+import ./narrowing { Bounds, Contradiction, Side, allow_all, narrow }
 
 // A clue's position in its Archive.
 pub type ClueId = Size
@@ -19,9 +20,24 @@ pub type ClueId = Size
 // them. `undisputed` has every other clue. All are in the order of their lines.
 pub data Findings { conflicts: List<List<ClueId>>, undisputed: List<ClueId> }
 
+// The dates give every event a day, and satisfy each of the chosen clues.
+pub spec fn satisfy(calendar: Calendar, archive: Archive, dates: [Day], chosen: [ClueId]) -> Bool {
+  dates.size == archive.events.size and are_in(calendar, dates) and every id in chosen {
+    id < archive.clues.size and is_solution(calendar, dates, archive.clues[id].meaning)
+  }
+}
+
 // Narrows one side of every event by some of the clues. The reasons that it returns or fails with
 // are clues, in the order in which they were applied.
 pub fn narrow_by(calendar: Calendar, archive: Archive, side: Side, chosen: [ClueId]) -> Bounds {
+  claim every dates: [Day] {
+    if satisfy(calendar, archive, dates, chosen) {
+      succeeds and allow_all(side, result.days, dates)
+    }
+  }
+
+  claim if succeeds { satisfy(calendar, archive, result.days, chosen) }
+
   constraints = chosen.flat_map(id => archive.clues[id].meaning)
   owners = chosen.flat_map(id => List.filled(archive.clues[id].meaning.size, id))
   bounds = narrow(calendar, side, archive.events.size, constraints) catch e {

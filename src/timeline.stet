@@ -2,9 +2,9 @@
 import graph { Graph }
 import ./calendar { Calendar, Day }
 import ./clues { Archive }
-import ./conflicts { ClueId, narrow_by }
+import ./conflicts { ClueId, narrow_by, satisfy }
 import ./constraints { Event }
-import ./narrowing { Side }
+import ./narrowing { Side, allows }
 
 pub data Bound { day: Day, reasons: List<ClueId> }
 
@@ -47,6 +47,21 @@ pub fn bounds_from(
   side: Side,
   chosen: [ClueId],
 ) -> List<Bound?> {
+  claim result.size == archive.events.size
+  claim every dates: [Day] {
+    if satisfy(calendar, archive, dates, chosen) {
+      every event, found in result {
+        if found is some(bound) { allows(side, bound.day, dates[event]) }
+      }
+    }
+  }
+
+  claim any dates: [Day] {
+    satisfy(calendar, archive, dates, chosen) and every event, found in result {
+      if found is some(bound) { bound.day == dates[event] }
+    }
+  }
+
   bounds = narrow_by(calendar, archive, side, chosen) catch _ { panic("the clues conflict") }
   is_anchored = anchored(archive, side, chosen)
   List.filled_by(archive.events.size, event => if is_anchored[event] {
@@ -58,6 +73,18 @@ pub fn bounds_from(
 
 // Returns a range for each event. The chosen clues have to be consistent.
 pub fn ranges_from(calendar: Calendar, archive: Archive, chosen: [ClueId]) -> List<Range> {
+  claim result.size == archive.events.size
+
+  // A date that satisfies the clues is never ruled out.
+  claim every dates: [Day] {
+    if satisfy(calendar, archive, dates, chosen) {
+      every event, range in result {
+        (if range.earliest is some(bound) { bound.day <= dates[event] })
+          and (if range.latest is some(bound) { dates[event] <= bound.day })
+      }
+    }
+  }
+
   earliest = bounds_from(calendar, archive, :earliest, chosen)
   latest = bounds_from(calendar, archive, :latest, chosen)
   List.filled_by(archive.events.size, event => Range {
@@ -74,4 +101,24 @@ pub fn in_date_order(archive: Archive, ranges: [Range]) -> List<Event> {
     last: Int = latest?.day else Int.max_value()
     (earliest?.day else last, last, archive.events[event][..])
   })
+}
+
+// Using more clues never moves a bound outward.
+pub proof fn more_clues_never_widen(
+  calendar: Calendar,
+  archive: Archive,
+  side: Side,
+  fewer: [ClueId],
+  more: [ClueId],
+) {
+  require every id in fewer { more.has(id) }
+  claim if bounds_from(calendar, archive, side, fewer) returns before {
+    if bounds_from(calendar, archive, side, more) returns after {
+      every event in 0..archive.events.size {
+        if before[event] is some(was) and after[event] is some(now) {
+          allows(side, was.day, now.day)
+        }
+      }
+    }
+  }
 }
