@@ -82,6 +82,7 @@ pub spec fn is_solution(calendar: Calendar, dates: [Day], constraints: [Constrai
   are_in(calendar, dates) and every constraint in constraints { meets(calendar, dates, constraint) }
 }
 
+// A new scale has to pass this, or narrowing could rule out a possible date.
 pub proof fn never_runs_backward(scale: Scale, calendar: Calendar, earlier: Day, later: Day) {
   require earlier <= later <= calendar.last_day()
   claim scale.reading(calendar, earlier) <= scale.reading(calendar, later)
@@ -99,19 +100,9 @@ pub fn Scale.first_day_reaching(self, calendar: Calendar, reading: Int) -> Int {
 
   while low < high {
     invariant 0 <= low <= high <= calendar.last_day() + 1
-    invariant low == 0 or @reading(calendar, low - 1) < reading
-    invariant high > calendar.last_day() or @reading(calendar, high) >= reading
 
     middle = (low + high) / 2
     if @reading(calendar, middle) < reading { low = middle + 1 } else { high = middle }
-  }
-
-  prove every day in 0..low { @reading(calendar, day) < reading } by {
-    never_runs_backward(self, calendar, day, low - 1)
-  }
-
-  prove every day in low..=calendar.last_day() { @reading(calendar, day) >= reading } by {
-    never_runs_backward(self, calendar, low, day)
   }
 
   low

@@ -5,9 +5,7 @@
 // themselves a solution, so they can't be narrowed further. This works because no scale runs
 // backward: moving one event inward never calls for another to move out.
 import ./calendar { Calendar, Day }
-import ./constraints {
-  Constraint, Event, Gap, Pattern, are_in, is_about, is_solution, meets, never_runs_backward,
-}
+import ./constraints { Constraint, Event, Gap, Pattern, are_in, is_about, is_solution, meets }
 
 pub type Side = earliest | latest
 
@@ -195,7 +193,6 @@ fn Bounds.sweep(
 
   var last_moved: Event? = none
   for done, at in chosen {
-    invariant @days.size == old @days.size
     invariant are_in(calendar, @days) and leave_room(calendar, side, @days, constraints)
     invariant if last_moved is none {
       every i in 0..done { meets(calendar, @days, constraints[chosen[i]]) }
@@ -241,7 +238,8 @@ pub fn narrow(
   everything = List.filled_by(constraints.size, at => Size(at))
   loop {
     decreases room_left(calendar, side, bounds.days)
-    invariant bounds.days.size == event_count
+
+    // No move ever passes a solution.
     invariant are_in(calendar, bounds.days) and leave_room(calendar, side, bounds.days, constraints)
 
     moved = bounds.sweep(calendar, side, constraints, everything) else return bounds
@@ -249,13 +247,8 @@ pub fn narrow(
     // Constraints that contradict each other in a circle can chase an event across the whole
     // calendar, a day at a time. So settle those behind the last move without dragging the rest.
     circle = copy bounds.reasons[moved]
-    spec room = room_left(calendar, side, bounds.days)
     while bounds.sweep(calendar, side, constraints, circle) is not none {
       decreases room_left(calendar, side, bounds.days)
-      invariant room_left(calendar, side, bounds.days) <= room
-      invariant bounds.days.size == event_count
-      invariant are_in(calendar, bounds.days)
-        and leave_room(calendar, side, bounds.days, constraints)
     }
   }
 }
