@@ -18,3 +18,18 @@
    however many others disagree and whoever was entered first.
 6. The clues printed behind a bound are enough to give that bound.
 7. A line that I typed is never skipped in silence.
+
+## Other rules
+- Dates are Gregorian, in Python's years 1 to 9999, and a year needs four digits.
+- `winter 1952` and `1911-12` are refused, since each can be read in two ways.
+- `the 1900s` is the whole century, since that rules out neither reading.
+- Someone born on February 29 has a birthday on March 1 in other years.
+- An event can't be dated from itself.
+- Names of events and sources match whatever their case and spacing, and whether an apostrophe is
+  straight or curly. Accents count. A misspelled name is a new event.
+- "The", "of" and commas after words are ignored in a phrase. Numbers up to twelve may be words.
+- If any line is bad, all the bad lines are reported and no timeline is printed.
+- A side of a range is open unless some date limits it, directly or through other events.
+- The timeline is in order of earliest day, or of latest day where there's no earliest. Undated
+  events come last.
+- Conflicts that share a clue are shown under one number, with sources in alphabetical order.
