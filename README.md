@@ -76,8 +76,7 @@ about a second, and 10,000 with 200 take about 40 seconds.
 
 ## What's proved and what's tested
 These are proved for the ranges that are worked out from any set of clues, once those have been read:
-- A date that satisfies the clues is never ruled out, and clues that can all be true never fail to
-  narrow.
+- A date that satisfies the clues is never ruled out.
 - Each bound is exact: there's a way to date every event that reaches it and satisfies those clues.
 - Using more clues never moves a bound outward.
 - Narrowing always ends.
