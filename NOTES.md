@@ -1,6 +1,12 @@
 # Notes
 
 ## Open questions
+- **Where conflicts overlap, should every clue that's in any of them be set aside?** Today the
+  search stops once there's room for every narrator, so which conflicts it finds depends on the order
+  in which it tries the clues. That order goes by their phrases, never by their lines. But between
+  clues with the same phrase it goes by the events' names and then the sources', so there renaming
+  can still change whose clues are set aside. The rules below hold either way. Finding every
+  conflict would end that, but can take exponential time, and would leave many more events undated.
 - **Should a documented date outrank a recollection?** Today it doesn't. Trusting the document would
   say that one narrator is wrong, and perhaps that another is right. So a document that's
   contradicted is set aside with the recollection, until the archivist comments one of them out.

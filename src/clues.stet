@@ -15,6 +15,7 @@ pub data Clue {
   credit: Text,     // the source as it was typed, with any citation
   source: Text,     // the same for every clue from one narrator or document
   statement: Text,  // the rest of the line
+  phrase: Text,     // the words of the statement that count, without its events
   event: Event,
   other: Event?,
   meaning: List<Constraint>,
@@ -75,13 +76,15 @@ fn read_clue(calendar: Calendar, edit names: Names, line: Int, text: Str) -> Clu
   }
 
   if other == event { fail LineProblem.same_event }
-  phrase = typed_phrase.lower_ascii()
+  lower_case = typed_phrase.lower_ascii()
+  words = phrase_words(lower_case)
   meaning = match other {
-    none => read_dating(calendar, event, phrase_words(phrase))
-    some(related) => read_relation(event, phrase_words(phrase), related)
+    none => read_dating(calendar, event, words)
+    some(related) => read_relation(event, words, related)
   }
 
-  Clue { line, credit, source, statement: text[start..], event, other, meaning }
+  phrase = words.join(" ")
+  Clue { line, credit, source, statement: text[start..], phrase, event, other, meaning }
 }
 
 // Fails with every line that isn't a clue, a comment or blank.

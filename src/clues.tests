@@ -15,6 +15,7 @@ test "a clue keeps its line, its source and its words" {
       credit: "Agnes (tape 3, 12:40)",
       source: "agnes",
       statement: "[we moved] The Spring after [the mill closed]",
+      phrase: "spring after",
       event: 0,
       other: 1,
       meaning: read_relation(0, ["spring", "after"], 1),

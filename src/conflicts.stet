@@ -136,9 +136,19 @@ fn Search.make_room_for(edit self, version: [ClueId]) {
   }
 }
 
+// Where conflicts overlap, this order decides which of them are found. So it goes by what a clue
+// says, and names only break ties. Clues about one event come first, which makes the search
+// quicker.
+fn in_search_order(archive: Archive, ids: [ClueId]) -> List<ClueId> {
+  ids.sorted_by(id => {
+    clue = archive.clues[id]
+    (clue.other is not none, clue.phrase[..], clue.statement[..], clue.source[..])
+  })
+}
+
 pub fn find_conflicts(calendar: Calendar, archive: Archive) -> Findings {
   ids = List.filled_by(archive.clues.size, id => ClueId(id))
-  order = ids.sorted_by(id => (archive.clues[id].statement[..], archive.clues[id].source[..]))
+  order = in_search_order(archive, ids)
   var search = Search { calendar, archive, order, is_disputed: List.filled(ids.size, false) }
 
   search.make_room_for([])

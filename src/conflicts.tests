@@ -1,6 +1,6 @@
 import random
 import ./clues { read_archive }
-import ./samples { Line, Lines, archive_of, sample_calendar }
+import ./samples { Line, Lines, archive_of, lines_with_different_phrases, sample_calendar }
 
 fn findings_in(lines: [Str]) -> Findings {
   calendar = sample_calendar()
@@ -89,4 +89,46 @@ test "being entered first is no advantage" (lines: Lines, seed: u8) {
   var shuffled = copy lines, rng = random.new(seed)
   rng.shuffle(edit shuffled)
   expect undisputed_texts(calendar, shuffled) == undisputed_texts(calendar, lines)
+}
+
+fn renamed(lines: [Str], name: Str, new_name: Str) -> Findings {
+  findings_in([lines.join("\n").replace(name, new_name)])
+}
+
+test "where conflicts overlap, a name doesn't decide whose clues are set aside" {
+  lines = [
+    "Ann: [c] at least 3 years after [a]",
+    "Bob: [a] the same year as [b]",
+    "Di: [b] in 1952",
+    "Ann: [a] at age 3 from [b]",
+    "Ann: [a] the month after [c]",
+    "Di: [c] in 1955",
+  ]
+
+  expect findings_in(lines).undisputed == []
+  expect renamed(lines, each("[a]", "[b]", "[c]"), each("[0]", "[z]")) == findings_in(lines)
+}
+
+test "no name matters if no two clues have the same phrase" (seed: u32) {
+  var rng = random.new(seed)
+  texts = lines_with_different_phrases(edit rng).map(line => line.text())
+  lines = texts.map(text => text[..])
+  expected = findings_in(lines)
+  for name in ["fire", "mill", "ann"] { expect renamed(lines, name, "zoo") == expected }
+}
+
+// This is a limit of the search, and an open question in NOTES.md. Both answers keep every rule.
+test "names break a tie between clues that have the same phrase" {
+  lines = [
+    "Cy: [c] the month after [d]",
+    "Di: [a] the year before [c]",
+    "Di: [d] two or three weeks before [e]",
+    "Ann: [c] two or three weeks before [e]",
+    "Cy: [c] in spring",
+    "Bob: [d] 10 days after [e]",
+    "Di: [a] the same day as [d]",
+  ]
+
+  expect findings_in(lines).undisputed == []
+  expect renamed(lines, "[c]", "[z]").undisputed == [3]
 }

@@ -1,4 +1,5 @@
 // Generates small files of clues, with so few events and dates that they often interact.
+import random
 import ./calendar { Calendar }
 import ./clues { Archive, read_archive }
 
@@ -46,4 +47,15 @@ pub fn sample_calendar() -> Calendar { Calendar.load(1946, 1961) }
 
 pub fn archive_of(calendar: Calendar, lines: [Line]) -> Archive {
   read_archive(calendar, lines.map(line => line.text()).join("\n"))
+}
+
+// Uses about half of the phrases, once each, so that conflicts nearly always overlap.
+pub fn lines_with_different_phrases(edit rng: random.Rng) -> List<Line> {
+  sayings = Dating.all.map(dating => Saying.dates(dating))
+    + Relation.all.map(relation => Saying.relates(relation, rng.below(2) == 0))
+  sayings.filter(_ => rng.below(2) == 0).map(saying => Line {
+    narrator: Narrator.all[rng.below(Narrator.all.size)],
+    event: Happening.all[rng.below(Happening.all.size)],
+    saying,
+  })
 }
