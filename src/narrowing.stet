@@ -43,6 +43,13 @@ fn cause_of(constraint: Constraint, side: Side) -> Event? {
   }
 }
 
+// The dates are within the one bound that a move by this constraint depends on.
+spec fn allow_cause(side: Side, bounds: [Day], dates: [Day], constraint: Constraint) -> Bool {
+  bounds.size == dates.size
+    and is_about(constraint, dates.size)
+    and if cause_of(constraint, side) is some(cause) { allows(side, bounds[cause], dates[cause]) }
+}
+
 fn nearest_match(calendar: Calendar, side: Side, bound: Day, pattern: Pattern) -> Day? {
   proved require bound <= calendar.last_day()
   claim if result is some(day) { day <= calendar.last_day() }
@@ -71,7 +78,7 @@ fn nearest_across(calendar: Calendar, side: Side, bounds: [Day], gap: Gap) -> Da
   claim if result is some(day) { day <= calendar.last_day() }
   claim if result is some(day) { not allows(side, day, bounds[moved_by(:gap(gap), side)]) }
   claim every dates: [Day] {
-    if allow_all(side, bounds, dates) and meets(calendar, dates, :gap(gap)) {
+    if allow_cause(side, bounds, dates, :gap(gap)) and meets(calendar, dates, :gap(gap)) {
       result is some(nearest) and allows(side, nearest, dates[moved_by(:gap(gap), side)])
     }
   }
@@ -94,7 +101,7 @@ fn nearest_day(calendar: Calendar, side: Side, bounds: [Day], broken: Constraint
   claim if result is some(day) { day <= calendar.last_day() }
   claim if result is some(day) { not allows(side, day, bounds[moved_by(broken, side)]) }
   claim every dates: [Day] {
-    if allow_all(side, bounds, dates) and meets(calendar, dates, broken) {
+    if allow_cause(side, bounds, dates, broken) and meets(calendar, dates, broken) {
       result is some(nearest) and allows(side, nearest, dates[moved_by(broken, side)])
     }
   }
@@ -130,6 +137,50 @@ pub spec fn is_impossible(calendar: Calendar, event_count: Int, constraints: [Co
   }
 }
 
+pub spec fn are_below(positions: [Size], count: Int) -> Bool {
+  every at in positions { at < count }
+}
+
+// The dates meet the constraints at these positions, whether or not they meet the others.
+pub spec fn meets_cited(
+  calendar: Calendar,
+  dates: [Day],
+  constraints: [Constraint],
+  cited: [Size],
+) -> Bool {
+  are_in(calendar, dates) and every at in cited {
+    at < constraints.size and meets(calendar, dates, constraints[at])
+  }
+}
+
+// Each bound follows from its reasons alone.
+pub spec fn are_explained(
+  calendar: Calendar,
+  side: Side,
+  bounds: Bounds,
+  constraints: [Constraint],
+) -> Bool {
+  bounds.reasons.size == bounds.days.size and every event, cited in bounds.reasons {
+    are_below(cited, constraints.size) and every dates: [Day] {
+      if dates.size == bounds.days.size and meets_cited(calendar, dates, constraints, cited) {
+        allows(side, bounds.days[event], dates[event])
+      }
+    }
+  }
+}
+
+// The constraints at these positions can't all be met.
+pub spec fn contradict(
+  calendar: Calendar,
+  event_count: Int,
+  constraints: [Constraint],
+  cited: [Size],
+) -> Bool {
+  are_below(cited, constraints.size) and every dates: [Day] {
+    dates.size != event_count or not meets_cited(calendar, dates, constraints, cited)
+  }
+}
+
 // How many days the bounds could still move, in all. Every move uses some up.
 spec fn room_left(calendar: Calendar, side: Side, bounds: [Day]) -> Int {
   bounds.sum(day => if side is :earliest { calendar.last_day() - day } else { day })
@@ -144,7 +195,10 @@ fn Bounds.mend(
   at: Size,
 ) -> Event? {
   proved require are_in(calendar, @days) and leave_room(calendar, side, @days, constraints)
+  proved require are_explained(calendar, side, self, constraints)
   claim @days.size == old @days.size
+  claim if succeeds { are_explained(calendar, side, self, constraints) }
+  claim if fails e { contradict(calendar, @days.size, constraints, e.reasons) }
   claim if fails { is_impossible(calendar, @days.size, constraints) }
   claim are_in(calendar, @days) and leave_room(calendar, side, @days, constraints)
   claim if succeeds and result is none {
@@ -180,7 +234,10 @@ fn Bounds.sweep(
   chosen: [Size],
 ) -> Event? {
   proved require are_in(calendar, @days) and leave_room(calendar, side, @days, constraints)
+  proved require are_explained(calendar, side, self, constraints)
   claim @days.size == old @days.size
+  claim if succeeds { are_explained(calendar, side, self, constraints) }
+  claim if fails e { contradict(calendar, @days.size, constraints, e.reasons) }
   claim if fails { is_impossible(calendar, @days.size, constraints) }
   claim are_in(calendar, @days) and leave_room(calendar, side, @days, constraints)
   claim if succeeds and result is none {
@@ -194,6 +251,7 @@ fn Bounds.sweep(
   var last_moved: Event? = none
   for done, at in chosen {
     invariant are_in(calendar, @days) and leave_room(calendar, side, @days, constraints)
+    invariant are_explained(calendar, side, self, constraints)
     invariant if last_moved is none {
       every i in 0..done { meets(calendar, @days, constraints[chosen[i]]) }
     }
@@ -227,6 +285,10 @@ pub fn narrow(
   // There's no false alarm.
   claim if fails { is_impossible(calendar, event_count, constraints) }
 
+  // The reasons for a bound are enough to give it, and likewise for a contradiction.
+  claim if succeeds { are_explained(calendar, side, result, constraints) }
+  claim if fails e { contradict(calendar, event_count, constraints, e.reasons) }
+
   claim terminates
 
   edge: Day = if side is :earliest { 0 } else { calendar.last_day() }
@@ -241,6 +303,7 @@ pub fn narrow(
 
     // No move ever passes a solution.
     invariant are_in(calendar, bounds.days) and leave_room(calendar, side, bounds.days, constraints)
+    invariant are_explained(calendar, side, bounds, constraints)
 
     moved = bounds.sweep(calendar, side, constraints, everything) else return bounds
 
