@@ -24,6 +24,9 @@ pub data Clue {
 // Each event's name is as it was first typed.
 pub data Archive { events: List<Text>, clues: List<Clue> }
 
+// A clue's position in its Archive.
+pub type ClueId = Size
+
 pub data BadLine { line: Int, message: Text }
 pub data BadLines { lines: List<BadLine> }
 

@@ -3,8 +3,7 @@ import graph { Graph }
 import unicode
 import unicode/wrapping
 import ./calendar { Calendar }
-import ./clues { Archive }
-import ./conflicts { ClueId }
+import ./clues { Archive, ClueId }
 import ./timeline { ranges_from }
 
 const page_width = 100

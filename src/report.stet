@@ -1,7 +1,7 @@
 // Writes the timeline, with the clues behind each bound, and then the conflicts.
 import ./calendar { Calendar }
-import ./clues { Archive }
-import ./conflicts { ClueId, Findings }
+import ./clues { Archive, ClueId }
+import ./conflicts { Findings }
 import ./disputes { Dispute, group_conflicts }
 import ./timeline { Range, in_date_order, ranges_from }
 

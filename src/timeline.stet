@@ -1,8 +1,8 @@
 // Works out each event's range from the clues that nobody disputes.
 import graph { Graph }
+import ./agreement { narrow_by, satisfy }
 import ./calendar { Calendar, Day }
-import ./clues { Archive }
-import ./conflicts { ClueId, narrow_by, satisfy }
+import ./clues { Archive, ClueId }
 import ./constraints { Event }
 import ./narrowing { Side, allows }
 
