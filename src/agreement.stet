@@ -20,6 +20,17 @@ pub spec fn are_among(fewer: [ClueId], more: [ClueId]) -> Bool {
   every id in fewer { more.has(id) }
 }
 
+// Taking clues away never makes a conflict.
+pub proof fn fewer_still_agree(
+  calendar: Calendar,
+  archive: Archive,
+  fewer: [ClueId],
+  more: [ClueId],
+) {
+  require are_among(fewer, more)
+  claim if can_agree(calendar, archive, more) { can_agree(calendar, archive, fewer) }
+}
+
 // The cited clues alone rule out every day beyond the bound.
 pub spec fn force(
   calendar: Calendar,

@@ -8,13 +8,43 @@
 // Every choice here depends only on which sets of clues are consistent, and on an order that comes
 // from their words. So moving a line changes nothing, and nor does adding a clue that's in no
 // conflict. A search that took its conflicts straight from narrowing's reasons would lose that.
-import ./agreement { narrow_by }
+import ./agreement { are_among, can_agree, fewer_still_agree, narrow_by }
 import ./calendar { Calendar }
 import ./clues { Archive, ClueId }
 
 // Each conflict is a set of clues that can't all be true, though they could without any one of
 // them. `undisputed` has every other clue. All are in the order of their lines.
 pub data Findings { conflicts: List<List<ClueId>>, undisputed: List<ClueId> }
+
+// The clues can't all be true, though they could without any one of them.
+pub spec fn is_conflict(calendar: Calendar, archive: Archive, members: [ClueId]) -> Bool {
+  not can_agree(calendar, archive, members) and every left_out in members {
+    can_agree(calendar, archive, members.filter(id => id != left_out))
+  }
+}
+
+proof fn order_is_ignored(
+  calendar: Calendar,
+  archive: Archive,
+  conflict: [ClueId],
+  reordered: [ClueId],
+) {
+  require is_conflict(calendar, archive, conflict)
+  require are_among(conflict, reordered) and are_among(reordered, conflict)
+  claim is_conflict(calendar, archive, reordered)
+
+  fewer_still_agree(calendar, archive, conflict, reordered)
+  prove every left_out in reordered {
+    can_agree(calendar, archive, reordered.filter(id => id != left_out))
+  } by {
+    fewer_still_agree(
+      calendar,
+      archive,
+      reordered.filter(id => id != left_out),
+      conflict.filter(id => id != left_out),
+    )
+  }
+}
 
 type Search {
   calendar: read Calendar,
@@ -28,15 +58,33 @@ type Search {
   // Sets of clues that are known to be inconsistent. Some take long to find so a second time.
   contradictions: List<List<ClueId>> = [],
 }
+  claim @is_disputed.size == @archive.clues.size and @order.size == @archive.clues.size
+  claim every id: ClueId { @order.has(id) == (id < @archive.clues.size) }
+  claim every known in @contradictions { not can_agree(@calendar, @archive, known) }
+  claim every conflict in @conflicts { is_conflict(@calendar, @archive, conflict) }
+  claim every id in @order {
+    @is_disputed[id] == any conflict in @conflicts { conflict.has(id) }
+  }
 
 fn Search.marks(self, chosen: [ClueId]) -> List<Bool> {
+  claim result.size == @order.size and are_among(chosen, @order)
+  claim every id in @order { result[id] == chosen.has(id) }
+
   var is_chosen = List.filled(@order.size, false)
   for id in chosen { is_chosen[id] = true }
   is_chosen
 }
 
 fn Search.is_consistent(edit self, chosen: [ClueId]) -> Bool {
+  claim result == can_agree(@calendar, @archive, chosen)
+
   is_chosen = @marks(chosen)
+  prove every known in @contradictions {
+    if are_among(known, chosen) { not can_agree(@calendar, @archive, chosen) }
+  } by {
+    fewer_still_agree(@calendar, @archive, known, chosen)
+  }
+
   if @contradictions.any(known => known.all(id => is_chosen[id])) { return false }
 
   _ = narrow_by(@calendar, @archive, :earliest, chosen) catch e {
@@ -50,10 +98,28 @@ fn Search.is_consistent(edit self, chosen: [ClueId]) -> Bool {
 // Finds the conflict that ends soonest among some inconsistent clues. Each round finds the shortest
 // run of them that's inconsistent with the members so far, whose last clue has to be a member too.
 fn Search.first_conflict(edit self, suspects: [ClueId]) -> List<ClueId> {
+  proved require not can_agree(@calendar, @archive, suspects)
+  claim is_conflict(@calendar, @archive, result) and are_among(result, suspects)
+
   var members = List<ClueId>(), inconsistent_run = suspects.size
   while @is_consistent(members) {
+    invariant 0 <= inconsistent_run <= suspects.size and are_among(members, suspects)
+    invariant not can_agree(@calendar, @archive, members + suspects[..inconsistent_run])
+    invariant every left_out in members {
+      can_agree(
+        @calendar,
+        @archive,
+        members.filter(id => id != left_out) + suspects[..inconsistent_run],
+      )
+    }
+
+    spec last_run = suspects[..inconsistent_run]
     var consistent_run = 0
     while consistent_run + 1 < inconsistent_run {
+      invariant 0 <= consistent_run < inconsistent_run <= suspects.size
+      invariant can_agree(@calendar, @archive, members + suspects[..consistent_run])
+      invariant not can_agree(@calendar, @archive, members + suspects[..inconsistent_run])
+
       middle = (consistent_run + inconsistent_run) / 2
       if @is_consistent(copy members + suspects[..middle]) {
         consistent_run = middle
@@ -63,15 +129,38 @@ fn Search.first_conflict(edit self, suspects: [ClueId]) -> List<ClueId> {
     }
 
     inconsistent_run -= 1
+    spec earlier = members
     members.push(suspects[inconsistent_run])
+
+    // The new member is needed since the shorter run was consistent. The others still are, since
+    // the run has only shrunk.
+    spec rest = suspects[..inconsistent_run]
+    prove every left_out in members {
+      can_agree(@calendar, @archive, members.filter(id => id != left_out) + rest)
+    } by {
+      fewer = members.filter(id => id != left_out) + rest
+      if left_out == suspects[inconsistent_run] {
+        fewer_still_agree(@calendar, @archive, fewer, earlier + rest)
+      } else {
+        fewer_still_agree(
+          @calendar,
+          @archive,
+          fewer,
+          earlier.filter(id => id != left_out) + last_run,
+        )
+      }
+    }
   }
 
   members
 }
 
 fn Search.set_aside(edit self, conflict: [ClueId]) {
+  proved require is_conflict(@calendar, @archive, conflict)
+
   in_line_order = conflict.sorted()
   if @conflicts.has(in_line_order) { return }
+  proof order_is_ignored(@calendar, @archive, conflict, in_line_order)
   @conflicts.push(in_line_order)
 
   for id in conflict {
@@ -112,6 +201,15 @@ fn in_search_order(archive: Archive, ids: [ClueId]) -> List<ClueId> {
 }
 
 pub fn find_conflicts(calendar: Calendar, archive: Archive) -> Findings {
+  // A conflict is real, and has no needless clue.
+  claim every conflict in result.conflicts { is_conflict(calendar, archive, conflict) }
+
+  // A clue is set aside just when it's in a conflict that's shown.
+  claim every id: ClueId {
+    result.undisputed.has(id)
+      == (id < archive.clues.size and every conflict in result.conflicts { not conflict.has(id) })
+  }
+
   ids = List.filled_by(archive.clues.size, id => ClueId(id))
   order = in_search_order(archive, ids)
   var search = Search { calendar, archive, order, is_disputed: List.filled(ids.size, false) }
