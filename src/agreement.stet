@@ -20,6 +20,21 @@ pub spec fn are_among(fewer: [ClueId], more: [ClueId]) -> Bool {
   every id in fewer { more.has(id) }
 }
 
+pub spec fn all_clues(archive: Archive) -> [ClueId] {
+  claim every id: ClueId { result.has(id) == (id < archive.clues.size) }
+
+  range_list(0, archive.clues.size).map(id => ClueId(id))
+}
+
+// All that one narrator or document says.
+pub spec fn testimony(archive: Archive, source: Str) -> [ClueId] {
+  claim every id: ClueId {
+    result.has(id) == (id < archive.clues.size and archive.clues[id].source == source)
+  }
+
+  all_clues(archive).filter(id => archive.clues[id].source == source)
+}
+
 // Taking clues away never makes a conflict.
 pub proof fn fewer_still_agree(
   calendar: Calendar,

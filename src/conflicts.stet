@@ -8,7 +8,9 @@
 // Every choice here depends only on which sets of clues are consistent, and on an order that comes
 // from their words. So moving a line changes nothing, and nor does adding a clue that's in no
 // conflict. A search that took its conflicts straight from narrowing's reasons would lose that.
-import ./agreement { are_among, can_agree, fewer_still_agree, narrow_by }
+part conflict_lemmas
+
+import ./agreement { all_clues, are_among, can_agree, fewer_still_agree, narrow_by, testimony }
 import ./calendar { Calendar }
 import ./clues { Archive, ClueId }
 
@@ -23,27 +25,35 @@ pub spec fn is_conflict(calendar: Calendar, archive: Archive, members: [ClueId])
   }
 }
 
-proof fn order_is_ignored(
-  calendar: Calendar,
-  archive: Archive,
-  conflict: [ClueId],
-  reordered: [ClueId],
-) {
-  require is_conflict(calendar, archive, conflict)
-  require are_among(conflict, reordered) and are_among(reordered, conflict)
-  claim is_conflict(calendar, archive, reordered)
+// Leaves out the clues on which a version has been shown to contradict itself.
+pub spec fn credible(version: [ClueId], conflicts: [List<ClueId>]) -> [ClueId] {
+  version.filter(
+    id => not conflicts.any(conflict => conflict.has(id) and are_among(conflict, version))
+  )
+}
 
-  fewer_still_agree(calendar, archive, conflict, reordered)
-  prove every left_out in reordered {
-    can_agree(calendar, archive, reordered.filter(id => id != left_out))
-  } by {
-    fewer_still_agree(
-      calendar,
-      archive,
-      reordered.filter(id => id != left_out),
-      conflict.filter(id => id != left_out),
-    )
+// A clue is set aside just when it's in a conflict that's shown.
+pub spec fn Findings.account_for(self, archive: Archive) -> Bool {
+  every id: ClueId {
+    @undisputed.has(id)
+      == (id < archive.clues.size and every conflict in @conflicts { not conflict.has(id) })
   }
+}
+
+// Any one clue of a conflict could be the mistaken one.
+pub spec fn Findings.allow_each_side(self, calendar: Calendar, archive: Archive) -> Bool {
+  every conflict in @conflicts {
+    every left_out in conflict {
+      can_agree(calendar, archive, @undisputed + conflict.filter(id => id != left_out))
+    }
+  }
+}
+
+// The source could be right about everything, or if it contradicts itself, about its other points.
+pub spec fn Findings.allow_source(self, calendar: Calendar, archive: Archive, source: Str) -> Bool {
+  said = testimony(archive, source)
+  can_agree(calendar, archive, @undisputed + credible(said, @conflicts))
+    and if can_agree(calendar, archive, said) { can_agree(calendar, archive, @undisputed + said) }
 }
 
 type Search {
@@ -52,7 +62,7 @@ type Search {
   order: List<ClueId>,
   is_disputed: List<Bool>,
   conflicts: List<List<ClueId>> = [],
-  versions: Deque<List<ClueId>> = Deque(),  // waiting to be tried
+  versions: List<List<ClueId>> = [[]],  // The first assumes nothing.
   disputed_sources: Set<Text> = Set(),
 
   // Sets of clues that are known to be inconsistent. Some take long to find so a second time.
@@ -64,6 +74,16 @@ type Search {
   claim every conflict in @conflicts { is_conflict(@calendar, @archive, conflict) }
   claim every id in @order {
     @is_disputed[id] == any conflict in @conflicts { conflict.has(id) }
+  }
+  claim every conflict in @conflicts {
+    every left_out in conflict {
+      @versions.has(conflict.filter(id => id != left_out))
+        and left_out < @archive.clues.size
+        and @disputed_sources.has(@archive.clues[left_out].source)
+    }
+  }
+  claim every source in @disputed_sources {
+    any version in @versions { version == testimony(@archive, source) }
   }
 
 fn Search.marks(self, chosen: [ClueId]) -> List<Bool> {
@@ -155,37 +175,82 @@ fn Search.first_conflict(edit self, suspects: [ClueId]) -> List<ClueId> {
   members
 }
 
+fn clues_from(archive: Archive, source: Str) -> List<ClueId> {
+  claim result == testimony(archive, source)
+
+  List
+    .filled_by(archive.clues.size, id => ClueId(id))
+    .filter(id => archive.clues[id].source == source)
+}
+
 fn Search.set_aside(edit self, conflict: [ClueId]) {
   proved require is_conflict(@calendar, @archive, conflict)
+  claim @follows(old self) and @conflicts.has(conflict.sorted())
 
   in_line_order = conflict.sorted()
   if @conflicts.has(in_line_order) { return }
   proof order_is_ignored(@calendar, @archive, conflict, in_line_order)
   @conflicts.push(in_line_order)
 
-  for id in conflict {
-    @is_disputed[id] = true
-    @versions.push_back(conflict.filter(member => member != id))
-    source = @archive.clues[id].source
-    if @disputed_sources.add(source) {
-      @versions.push_back(@order.filter(other => @archive.clues[other].source == source))
+  for done, id in conflict {
+    invariant (old @versions).is_prefix_of(@versions)
+    invariant every version in old @versions { @versions.has(version) }
+    invariant every known in old @disputed_sources { @disputed_sources.has(known) }
+    invariant every left_out in conflict[..done] {
+      @versions.has(in_line_order.filter(member => member != left_out))
+        and left_out < @archive.clues.size
+        and @disputed_sources.has(@archive.clues[left_out].source)
     }
+
+    @is_disputed[id] = true
+    @versions.push(in_line_order.filter(member => member != id))
+    source = @archive.clues[id].source
+    if @disputed_sources.add(source) { @versions.push(clues_from(@archive, source)) }
   }
 }
 
 // Sets conflicts aside until the undisputed clues leave room for the version. Clues are never
 // brought back, so the room stays.
 fn Search.make_room_for(edit self, version: [ClueId]) {
+  claim @follows(old self)
+  claim has_room(@calendar, @archive, @conflicts, version)
+
   var is_assumed = @marks(version)
   loop {
+    invariant @follows(old self) and is_assumed.size == @order.size
+    invariant every id in @order {
+      if is_assumed[id] { version.has(id) }
+    }
+
+    invariant every id in credible(version, @conflicts) { is_assumed[id] }
+
     suspects = @order.filter(id => is_assumed[id] or not @is_disputed[id])
-    if @is_consistent(suspects) { return }
+    if @is_consistent(suspects) {
+      proof fewer_still_agree(
+        @calendar,
+        @archive,
+        outside(@archive, @conflicts) + credible(version, @conflicts),
+        suspects,
+      )
+      return
+    }
+
     conflict = @first_conflict(suspects)
+    spec earlier = @conflicts
     @set_aside(conflict)
+    proof less_is_credible(version, earlier, @conflicts)
+    prove every id in credible(version, @conflicts) { is_assumed[id] }
 
     // A source that contradicts itself can only be believed on its other points.
     if conflict.all(id => is_assumed[id]) {
-      for id in conflict { is_assumed[id] = false }
+      prove are_among(conflict.sorted(), version)
+      prove every id in conflict { conflict.sorted().has(id) }
+      prove every id in credible(version, @conflicts) { not conflict.has(id) }
+      for id in conflict {
+        invariant every other in credible(version, @conflicts) { is_assumed[other] }
+
+        is_assumed[id] = false
+      }
     }
   }
 }
@@ -203,22 +268,50 @@ fn in_search_order(archive: Archive, ids: [ClueId]) -> List<ClueId> {
 pub fn find_conflicts(calendar: Calendar, archive: Archive) -> Findings {
   // A conflict is real, and has no needless clue.
   claim every conflict in result.conflicts { is_conflict(calendar, archive, conflict) }
+  claim result.account_for(archive)
 
-  // A clue is set aside just when it's in a conflict that's shown.
-  claim every id: ClueId {
-    result.undisputed.has(id)
-      == (id < archive.clues.size and every conflict in result.conflicts { not conflict.has(id) })
-  }
+  // The clues that are kept agree, so a conflict is shown just when the clues can't all be true.
+  claim can_agree(calendar, archive, result.undisputed)
+  claim result.conflicts.is_empty() == can_agree(calendar, archive, all_clues(archive))
+
+  // Nobody is found to be wrong.
+  claim result.allow_each_side(calendar, archive)
+  claim every clue in archive.clues { result.allow_source(calendar, archive, clue.source) }
 
   ids = List.filled_by(archive.clues.size, id => ClueId(id))
   order = in_search_order(archive, ids)
   var search = Search { calendar, archive, order, is_disputed: List.filled(ids.size, false) }
 
-  search.make_room_for([])
-  while search.versions.pop_front() is some(version) { search.make_room_for(version) }
+  var tried = 0
+  while tried < search.versions.size {
+    invariant identical(search.calendar, calendar) and identical(search.archive, archive)
+    invariant 0 <= tried <= search.versions.size and search.versions.has([])
+    invariant every at in 0..tried {
+      has_room(calendar, archive, search.conflicts, search.versions[at])
+    }
 
-  Findings {
+    spec earlier = search.conflicts
+    search.make_room_for(search.versions[tried])
+    prove every at in 0..tried {
+      has_room(calendar, archive, search.conflicts, search.versions[at])
+    } by {
+      room_stays(calendar, archive, earlier, search.conflicts, search.versions[at])
+    }
+
+    tried += 1
+  }
+
+  spec finished = search
+  findings = Findings {
     conflicts: search.conflicts.sorted(),
     undisputed: ids.filter(id => not search.is_disputed[id]),
   }
+
+  proof no_conflict_is_missed(finished, findings)
+  proof each_side_has_room(finished, findings)
+  prove every clue in archive.clues { findings.allow_source(calendar, archive, clue.source) } by {
+    source_has_room(finished, findings, clue.source)
+  }
+
+  findings
 }
