@@ -89,7 +89,7 @@ pub fn narrow_by(calendar: Calendar, archive: Archive, side: Side, chosen: [Clue
 }
 
 // Returns the chosen clues' constraints, and the clue that each came from.
-fn gather(archive: Archive, chosen: [ClueId]) -> (List<Constraint>, List<ClueId>) {
+pub fn gather(archive: Archive, chosen: [ClueId]) -> (List<Constraint>, List<ClueId>) {
   claim result.0.size == result.1.size
   claim every at, id in result.1 {
     chosen.has(id) and id < archive.clues.size and archive.clues[id].meaning.has(result.0[at])

@@ -1,6 +1,6 @@
 // Works out each event's range from the clues that nobody disputes.
-import graph { Graph }
-import ./agreement { narrow_by, satisfy }
+import ./agreement { are_among, force, narrow_by, satisfy }
+import ./anchors { find_anchored, is_anchored }
 import ./calendar { Calendar, Day }
 import ./clues { Archive, ClueId }
 import ./constraints { Event }
@@ -22,22 +22,25 @@ pub fn Range.describe(self, calendar: Calendar) -> Text? {
   }
 }
 
-// Says which events are limited on this side by a date that somebody gave. The others are only
-// limited by the end of the calendar, which isn't worth showing.
-fn anchored(archive: Archive, side: Side, chosen: [ClueId]) -> List<Bool> {
-  var dated = List<Int>(), pushes = List<(Int, Int)>()
-  for constraint in chosen.flat_map(id => archive.clues[id].meaning) {
-    match constraint {
-      :not_before(event, _) => if side is :earliest { dated.push(event) }
-      :not_after(event, _) => if side is :latest { dated.push(event) }
-      :gap(gap) =>
-        pushes.push(if side is :earliest { (gap.from, gap.to) } else { (gap.to, gap.from) })
-      :falls_on(_, _) => {}
+// This is all that's promised of one side of an event's range.
+pub spec fn is_exact(
+  calendar: Calendar,
+  archive: Archive,
+  chosen: [ClueId],
+  side: Side,
+  event: Int,
+  found: Bound?,
+) -> Bool {
+  // A side is open just when no date limits it.
+  bound = found else return not is_anchored(archive, side, chosen, event)
+  is_anchored(archive, side, chosen, event)
+    // The clues that are cited rule out every day beyond the bound.
+    and are_among(bound.reasons, chosen)
+    and force(calendar, archive, bound.reasons, side, event, bound.day)
+    // The bound itself is possible.
+    and any dates: [Day] {
+      satisfy(calendar, archive, dates, chosen) and dates[event] == bound.day
     }
-  }
-
-  links = Graph.from_edges(archive.events.size, pushes) else panic("a clue's event is missing")
-  links.reached(dated)
 }
 
 // Returns each event's bound on one side. The chosen clues have to be consistent.
@@ -48,6 +51,7 @@ pub fn bounds_from(
   chosen: [ClueId],
 ) -> List<Bound?> {
   claim result.size == archive.events.size
+  claim every event, found in result { is_exact(calendar, archive, chosen, side, event, found) }
   claim every dates: [Day] {
     if satisfy(calendar, archive, dates, chosen) {
       every event, found in result {
@@ -63,8 +67,8 @@ pub fn bounds_from(
   }
 
   bounds = narrow_by(calendar, archive, side, chosen) catch _ { panic("the clues conflict") }
-  is_anchored = anchored(archive, side, chosen)
-  List.filled_by(archive.events.size, event => if is_anchored[event] {
+  anchored = find_anchored(archive, side, chosen)
+  List.filled_by(archive.events.size, event => if anchored[event] {
     Bound { day: bounds.days[event], reasons: bounds.reasons[event] }
   } else {
     none
@@ -74,6 +78,10 @@ pub fn bounds_from(
 // Returns a range for each event. The chosen clues have to be consistent.
 pub fn ranges_from(calendar: Calendar, archive: Archive, chosen: [ClueId]) -> List<Range> {
   claim result.size == archive.events.size
+  claim every event, range in result {
+    is_exact(calendar, archive, chosen, :earliest, event, range.earliest)
+      and is_exact(calendar, archive, chosen, :latest, event, range.latest)
+  }
 
   // A date that satisfies the clues is never ruled out.
   claim every dates: [Day] {
@@ -103,21 +111,43 @@ pub fn in_date_order(archive: Archive, ranges: [Range]) -> List<Event> {
   })
 }
 
-// Using more clues never moves a bound outward.
+spec fn is_no_wider(side: Side, now: Bound?, before: Bound?) -> Bool {
+  if before is some(was) { now is some(bound) and allows(side, was.day, bound.day) }
+}
+
+proof fn exact_bounds_narrow(
+  calendar: Calendar,
+  archive: Archive,
+  fewer: [ClueId],
+  more: [ClueId],
+  side: Side,
+  event: Int,
+  before: Bound?,
+  after: Bound?,
+) {
+  about is_exact(calendar, archive, fewer, side, event, before),
+    is_exact(calendar, archive, more, side, event, after)
+
+  require are_among(fewer, more)
+  require is_exact(calendar, archive, fewer, side, event, before)
+  require is_exact(calendar, archive, more, side, event, after)
+
+  claim is_no_wider(side, after, before)
+}
+
+// Using more clues never moves a bound outward, or takes one away.
 pub proof fn more_clues_never_widen(
   calendar: Calendar,
   archive: Archive,
-  side: Side,
   fewer: [ClueId],
   more: [ClueId],
 ) {
   require every id in fewer { more.has(id) }
-  claim if bounds_from(calendar, archive, side, fewer) returns before {
-    if bounds_from(calendar, archive, side, more) returns after {
+  claim if ranges_from(calendar, archive, fewer) returns before {
+    if ranges_from(calendar, archive, more) returns after {
       every event in 0..archive.events.size {
-        if before[event] is some(was) and after[event] is some(now) {
-          allows(side, was.day, now.day)
-        }
+        is_no_wider(:earliest, after[event].earliest, before[event].earliest)
+          and is_no_wider(:latest, after[event].latest, before[event].latest)
       }
     }
   }
