@@ -56,6 +56,18 @@ pub spec fn Findings.allow_source(self, calendar: Calendar, archive: Archive, so
     and if can_agree(calendar, archive, said) { can_agree(calendar, archive, @undisputed + said) }
 }
 
+pub spec fn Findings.are_fair(self, calendar: Calendar, archive: Archive) -> Bool {
+  // A conflict is real, and has no needless clue.
+  (every conflict in @conflicts { is_conflict(calendar, archive, conflict) })
+    and @account_for(archive)
+    // The clues that are kept agree, and there's a conflict just when the clues can't all be true.
+    and can_agree(calendar, archive, @undisputed)
+    and @conflicts.is_empty() == can_agree(calendar, archive, all_clues(archive))
+    // Nobody is found to be wrong.
+    and @allow_each_side(calendar, archive)
+    and every clue in archive.clues { @allow_source(calendar, archive, clue.source) }
+}
+
 type Search {
   calendar: read Calendar,
   archive: read Archive,
@@ -266,17 +278,7 @@ fn in_search_order(archive: Archive, ids: [ClueId]) -> List<ClueId> {
 }
 
 pub fn find_conflicts(calendar: Calendar, archive: Archive) -> Findings {
-  // A conflict is real, and has no needless clue.
-  claim every conflict in result.conflicts { is_conflict(calendar, archive, conflict) }
-  claim result.account_for(archive)
-
-  // The clues that are kept agree, so a conflict is shown just when the clues can't all be true.
-  claim can_agree(calendar, archive, result.undisputed)
-  claim result.conflicts.is_empty() == can_agree(calendar, archive, all_clues(archive))
-
-  // Nobody is found to be wrong.
-  claim result.allow_each_side(calendar, archive)
-  claim every clue in archive.clues { result.allow_source(calendar, archive, clue.source) }
+  claim result.are_fair(calendar, archive)
 
   ids = List.filled_by(archive.clues.size, id => ClueId(id))
   order = in_search_order(archive, ids)

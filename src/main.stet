@@ -4,6 +4,7 @@
 import cli
 import io
 import system
+import ./agreement { all_clues, can_agree }
 import ./calendar { Calendar }
 import ./clues { read_archive }
 import ./conflicts { find_conflicts }
@@ -28,6 +29,14 @@ fn complain(outcome: Outcome, message: Str) -> u8 {
 }
 
 fn main() -> u8 {
+  // The report is about all the clues that were read.
+  claim before write_report(used, reported, _) { read_archive(used, _) returned reported }
+
+  // Unless the output is lost, the exit code says whether they can all be true.
+  claim every read_archive(used, _) returned given {
+    result == 3 or result == if can_agree(used, given, all_clues(given)) { 0 } else { 1 }
+  }
+
   options = cli.read<Options>("recollect") catch e { return cli.report(e) }
   contents = io.reader_or_stdin(options.file?.path()).read_all() catch e {
     return complain(:bad_input, "{e}")

@@ -3,7 +3,7 @@ import ./calendar { Calendar }
 import ./clues { Archive, ClueId }
 import ./conflicts { Findings }
 import ./disputes { Dispute, group_conflicts }
-import ./timeline { Range, in_date_order, ranges_from }
+import ./timeline { Range, in_date_order, timeline_of }
 
 const label_width = 10
 
@@ -49,7 +49,12 @@ fn dispute_numbers(archive: Archive, disputes: [Dispute]) -> List<List<Int>> {
 }
 
 pub fn write_report(calendar: Calendar, archive: Archive, findings: Findings) -> Text {
-  ranges = ranges_from(calendar, archive, findings.undisputed)
+  proved require findings.are_fair(calendar, archive)
+
+  // The ranges that are listed are the ones that timeline_of makes its claims about.
+  claim before in_date_order(_, listed) { timeline_of(calendar, archive, findings) returned listed }
+
+  ranges = timeline_of(calendar, archive, findings)
   disputes = group_conflicts(archive.clues.size, findings.conflicts)
   numbers = dispute_numbers(archive, disputes)
   by_event = findings.undisputed.group_by(id => archive.clues[id].event)

@@ -1,8 +1,13 @@
 // Works out each event's range from the clues that nobody disputes.
-import ./agreement { are_among, force, narrow_by, satisfy }
+part timeline_lemmas
+
+import ./agreement {
+  all_clues, are_among, can_agree, fewer_still_agree, force, narrow_by, satisfy, testimony,
+}
 import ./anchors { find_anchored, is_anchored }
 import ./calendar { Calendar, Day }
 import ./clues { Archive, ClueId }
+import ./conflicts { Findings }
 import ./constraints { Event }
 import ./narrowing { Side, allows }
 
@@ -75,22 +80,27 @@ pub fn bounds_from(
   })
 }
 
-// Returns a range for each event. The chosen clues have to be consistent.
-pub fn ranges_from(calendar: Calendar, archive: Archive, chosen: [ClueId]) -> List<Range> {
-  claim result.size == archive.events.size
-  claim every event, range in result {
+spec fn are_exact(calendar: Calendar, archive: Archive, chosen: [ClueId], ranges: [Range]) -> Bool {
+  ranges.size == archive.events.size and every event, range in ranges {
     is_exact(calendar, archive, chosen, :earliest, event, range.earliest)
       and is_exact(calendar, archive, chosen, :latest, event, range.latest)
   }
+}
+
+spec fn fit(dates: [Day], ranges: [Range]) -> Bool {
+  dates.size == ranges.size and every event, range in ranges {
+    (if range.earliest is some(bound) { bound.day <= dates[event] })
+      and (if range.latest is some(bound) { dates[event] <= bound.day })
+  }
+}
+
+// Returns a range for each event. The chosen clues have to be consistent.
+pub fn ranges_from(calendar: Calendar, archive: Archive, chosen: [ClueId]) -> List<Range> {
+  claim are_exact(calendar, archive, chosen, result)
 
   // A date that satisfies the clues is never ruled out.
   claim every dates: [Day] {
-    if satisfy(calendar, archive, dates, chosen) {
-      every event, range in result {
-        (if range.earliest is some(bound) { bound.day <= dates[event] })
-          and (if range.latest is some(bound) { dates[event] <= bound.day })
-      }
-    }
+    if satisfy(calendar, archive, dates, chosen) { fit(dates, result) }
   }
 
   earliest = bounds_from(calendar, archive, :earliest, chosen)
@@ -99,6 +109,65 @@ pub fn ranges_from(calendar: Calendar, archive: Archive, chosen: [ClueId]) -> Li
     earliest: earliest[event],
     latest: latest[event],
   })
+}
+
+// The clues could be true with every event in its range, if they could be true at all.
+spec fn have_room(calendar: Calendar, archive: Archive, said: [ClueId], ranges: [Range]) -> Bool {
+  if can_agree(calendar, archive, said) {
+    any dates: [Day] {
+      satisfy(calendar, archive, dates, said) and fit(dates, ranges)
+    }
+  }
+}
+
+// Returns the ranges that the archivist is shown.
+pub fn timeline_of(calendar: Calendar, archive: Archive, findings: Findings) -> List<Range> {
+  proved require findings.are_fair(calendar, archive)
+
+  // A date that satisfies all the clues is never ruled out.
+  claim every dates: [Day] {
+    if satisfy(calendar, archive, dates, all_clues(archive)) { fit(dates, result) }
+  }
+
+  // The ranges come from the undisputed clues, which are all of them if they agree.
+  claim are_exact(calendar, archive, findings.undisputed, result)
+  claim if can_agree(calendar, archive, all_clues(archive)) {
+    are_exact(calendar, archive, all_clues(archive), result)
+  }
+
+  // No source is made out to be wrong, unless it contradicts itself.
+  claim every clue in archive.clues {
+    have_room(calendar, archive, testimony(archive, clue.source), result)
+  }
+
+  // Nor is any one clue, unless it's impossible by itself.
+  claim every id in all_clues(archive) { have_room(calendar, archive, [id], result) }
+
+  ranges = ranges_from(calendar, archive, findings.undisputed)
+  prove every clue in archive.clues {
+    have_room(calendar, archive, testimony(archive, clue.source), ranges)
+  } by {
+    room_carries_over(
+      calendar,
+      archive,
+      findings.undisputed,
+      testimony(archive, clue.source),
+      ranges,
+    )
+  }
+
+  prove every id in all_clues(archive) { have_room(calendar, archive, [id], ranges) } by {
+    clue_has_room(calendar, archive, findings, id)
+    room_carries_over(calendar, archive, findings.undisputed, [id], ranges)
+  }
+
+  prove if can_agree(calendar, archive, all_clues(archive)) {
+    are_exact(calendar, archive, all_clues(archive), ranges)
+  } by {
+    same_clues_same_ranges(calendar, archive, findings.undisputed, all_clues(archive), ranges)
+  }
+
+  ranges
 }
 
 // Orders events by their first known day, then their last, and then their names. Those with no
@@ -113,26 +182,6 @@ pub fn in_date_order(archive: Archive, ranges: [Range]) -> List<Event> {
 
 spec fn is_no_wider(side: Side, now: Bound?, before: Bound?) -> Bool {
   if before is some(was) { now is some(bound) and allows(side, was.day, bound.day) }
-}
-
-proof fn exact_bounds_narrow(
-  calendar: Calendar,
-  archive: Archive,
-  fewer: [ClueId],
-  more: [ClueId],
-  side: Side,
-  event: Int,
-  before: Bound?,
-  after: Bound?,
-) {
-  about is_exact(calendar, archive, fewer, side, event, before),
-    is_exact(calendar, archive, more, side, event, after)
-
-  require are_among(fewer, more)
-  require is_exact(calendar, archive, fewer, side, event, before)
-  require is_exact(calendar, archive, more, side, event, after)
-
-  claim is_no_wider(side, after, before)
 }
 
 // Using more clues never moves a bound outward, or takes one away.

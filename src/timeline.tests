@@ -3,7 +3,7 @@ import ./conflicts { find_conflicts }
 import ./samples { Line, Lines, archive_of, sample_calendar }
 
 fn timeline(calendar: Calendar, archive: Archive) -> List<Range> {
-  ranges_from(calendar, archive, find_conflicts(calendar, archive).undisputed)
+  timeline_of(calendar, archive, find_conflicts(calendar, archive))
 }
 
 fn summary(lines: [Str]) -> List<Text> {
