@@ -34,6 +34,8 @@
 - Names of events and sources match whatever their case and spacing, and whether an apostrophe is
   straight or curly. Accents count. A misspelled name is a new event.
 - "The", "of" and commas after words are ignored in a phrase. Numbers up to twelve may be words.
+- A soft line break or a page break counts as a space. In the middle of a comment it makes a bad
+  line, since it could hide a clue.
 - If any line is bad, all the bad lines are reported and no timeline is printed.
 - A side of a range is open unless some date limits it, directly or through other events.
 - The timeline is in order of earliest day, or of latest day where there's no earliest. Undated

@@ -35,6 +35,7 @@ table LineProblem | message: Str {
   no_source       | "expected a source and a colon before the first [event]"
   bad_brackets    | "expected [event] and a phrase, or [event], a phrase and [other event]"
   same_event      | "an event can't be dated from itself"
+  hidden_line     | "a soft line break or a page break doesn't end a comment, so use a plain new line"
 }
 
 // Makes typed text safe to print, with one space between its words.
@@ -90,14 +91,22 @@ fn read_clue(calendar: Calendar, edit names: Names, line: Int, text: Str) -> Clu
   Clue { line, credit, source, statement: text[start..], phrase, event, other, meaning }
 }
 
+// Word processors show these characters as line breaks, but other editors don't count them.
+fn looks_like_several_lines(line: Str) -> Bool {
+  unicode.trim(line).chars.any(c => c is '\u{b}' | '\u{c}' | '\u{85}' | '\u{2028}' | '\u{2029}')
+}
+
 // Fails with every line that isn't a clue, a comment or blank.
 pub fn read_archive(calendar: Calendar, contents: [u8]) -> Archive {
   var names = Names {}, clues = List<Clue>(), bad_lines = List<BadLine>()
   for index, bytes in split_lines(contents) {
     line = index + 1
     {
-      text = tidy(bytes.utf8() else fail LineProblem.not_utf8)
-      if not text.is_empty() and not text.starts_with("#") {
+      typed = bytes.utf8() else fail LineProblem.not_utf8
+      text = tidy(typed)
+      if text.starts_with("#") {
+        if looks_like_several_lines(typed) { fail LineProblem.hidden_line }
+      } else if not text.is_empty() {
         clues.push(read_clue(calendar, edit names, line, text))
       }
     } catch problem {

@@ -40,6 +40,12 @@ test "a byte-order mark and any kind of line ending are accepted" {
   expect archive.clues.map(clue => clue.line) == [2, 3]
 }
 
+test "a word processor's line break never hides a clue in a comment" {
+  soft = each("\u{b}", "\u{c}", "\u{85}", "\u{2028}", "\u{2029}")
+  expect complaints("# Tape 1{soft}A: [x] in 1952") == [(1, LineProblem.hidden_line.message)]
+  expect read("{soft}# Tape 1{soft}\nA: [x]{soft}in 1952").clues.map(clue => clue.line) == [2]
+}
+
 test "a control character never reaches the terminal" {
   expect read("A: [x\u{1b}c] in 1952").events == ["x\u{fffd}c"]
 }
