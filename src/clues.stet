@@ -65,6 +65,8 @@ fn phrase_words(phrase: Str) -> List<Str> {
 }
 
 fn read_clue(calendar: Calendar, edit names: Names, line: Int, text: Str) -> Clue {
+  claim if succeeds { result.line == line }
+
   start = text.find('[') else fail LineProblem.bad_brackets
   credit = (text[..start].trim().strip_suffix(":") else fail LineProblem.no_source).trim()
   source = key_of(credit.cut('(').0)
@@ -96,10 +98,28 @@ fn looks_like_several_lines(line: Str) -> Bool {
   unicode.trim(line).chars.any(c => c is '\u{b}' | '\u{c}' | '\u{85}' | '\u{2028}' | '\u{2029}')
 }
 
+fn is_blank_or_comment(line: [u8]) -> Bool {
+  line.utf8() is some(typed) and (tidy(typed).is_empty() or tidy(typed).starts_with("#"))
+}
+
 // Fails with every line that isn't a clue, a comment or blank.
 pub fn read_archive(calendar: Calendar, contents: [u8]) -> Archive {
+  // No line is skipped in silence.
+  claim if succeeds {
+    every index, bytes in split_lines(contents) {
+      is_blank_or_comment(bytes) or any clue in result.clues { clue.line == index + 1 }
+    }
+  }
+
   var names = Names {}, clues = List<Clue>(), bad_lines = List<BadLine>()
-  for index, bytes in split_lines(contents) {
+  lines = split_lines(contents)
+  for index, bytes in lines {
+    invariant if bad_lines.is_empty() {
+      every done in 0..index {
+        is_blank_or_comment(lines[done]) or any clue in clues { clue.line == done + 1 }
+      }
+    }
+
     line = index + 1
     {
       typed = bytes.utf8() else fail LineProblem.not_utf8
