@@ -24,6 +24,13 @@ proof fn order_is_ignored(
   }
 }
 
+proof fn conflict_has_a_clue(calendar: Calendar, archive: Archive, conflict: [ClueId]) {
+  require is_conflict(calendar, archive, conflict)
+  claim conflict.size > 0
+
+  prove conflict.size > 0 or satisfy(calendar, archive, archive.events.map(_ => Day(0)), conflict)
+}
+
 spec fn outside(archive: Archive, conflicts: [List<ClueId>]) -> [ClueId] {
   claim every id: ClueId {
     result.has(id)
@@ -73,6 +80,21 @@ proof fn room_stays(
 spec fn Search.follows(self, earlier: Search) -> Bool {
   earlier.versions.is_prefix_of(@versions)
     and every conflict in earlier.conflicts { @conflicts.has(conflict) }
+}
+
+spec fn Search.undisputed_count(self) -> Int {
+  @is_disputed.count(is_set_aside => not is_set_aside)
+}
+
+// The versions from this position on are all consistent.
+spec fn Search.agree_from(self, start: Int) -> Bool {
+  every at, version in @versions { at < start or can_agree(@calendar, @archive, version) }
+}
+
+// Unless it sets another clue aside, the search only adds versions that are consistent.
+spec fn Search.gains_on(self, earlier: Search) -> Bool {
+  @undisputed_count() < earlier.undisputed_count()
+    or (@is_disputed == earlier.is_disputed and @agree_from(earlier.versions.size))
 }
 
 // Every version has been tried, and these are the findings.

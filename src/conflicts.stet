@@ -10,8 +10,10 @@
 // conflict. A search that took its conflicts straight from narrowing's reasons would lose that.
 part conflict_lemmas
 
-import ./agreement { all_clues, are_among, can_agree, fewer_still_agree, narrow_by, testimony }
-import ./calendar { Calendar }
+import ./agreement {
+  all_clues, are_among, can_agree, fewer_still_agree, narrow_by, satisfy, testimony,
+}
+import ./calendar { Calendar, Day }
 import ./clues { Archive, ClueId }
 
 // Each conflict is a set of clues that can't all be true, though they could without any one of
@@ -135,6 +137,7 @@ fn Search.first_conflict(edit self, suspects: [ClueId]) -> List<ClueId> {
 
   var members = List<ClueId>(), inconsistent_run = suspects.size
   while @is_consistent(members) {
+    decreases inconsistent_run
     invariant 0 <= inconsistent_run <= suspects.size and are_among(members, suspects)
     invariant not can_agree(@calendar, @archive, members + suspects[..inconsistent_run])
     invariant every left_out in members {
@@ -198,14 +201,36 @@ fn clues_from(archive: Archive, source: Str) -> List<ClueId> {
 fn Search.set_aside(edit self, conflict: [ClueId]) {
   proved require is_conflict(@calendar, @archive, conflict)
   claim @follows(old self) and @conflicts.has(conflict.sorted())
+  claim @gains_on(old self)
+  claim @undisputed_count() < (old self).undisputed_count()
+    or every id in conflict { (old @is_disputed).get(id) == true }
 
   in_line_order = conflict.sorted()
   if @conflicts.has(in_line_order) { return }
+  prove every id, is_set_aside in @is_disputed {
+    if is_set_aside {
+      @order.has(id) and @disputed_sources.has(@archive.clues[id].source)
+    }
+  }
+
+  prove every id: ClueId { in_line_order.has(id) == conflict.has(id) }
   proof order_is_ignored(@calendar, @archive, conflict, in_line_order)
   @conflicts.push(in_line_order)
 
   for done, id in conflict {
+    invariant @is_disputed.size == old @is_disputed.size
+    invariant every other in @order {
+      @is_disputed[other] == ((old @is_disputed)[other] or conflict[..done].has(other))
+    }
+
     invariant (old @versions).is_prefix_of(@versions)
+    invariant @is_disputed.count(is_set_aside => not is_set_aside) < (old self).undisputed_count()
+      or (@is_disputed == old @is_disputed
+        and (every member in conflict[..done] { (old @is_disputed).get(member) == true })
+        and every at, version in @versions {
+          at < old @versions.size or can_agree(@calendar, @archive, version)
+        })
+
     invariant every version in old @versions { @versions.has(version) }
     invariant every known in old @disputed_sources { @disputed_sources.has(known) }
     invariant every left_out in conflict[..done] {
@@ -226,9 +251,18 @@ fn Search.set_aside(edit self, conflict: [ClueId]) {
 fn Search.make_room_for(edit self, version: [ClueId]) {
   claim @follows(old self)
   claim has_room(@calendar, @archive, @conflicts, version)
+  claim @gains_on(old self)
+  claim @undisputed_count() < (old self).undisputed_count()
+    or @versions.size == old @versions.size
+    or not can_agree(@calendar, @archive, version)
 
   var is_assumed = @marks(version)
   loop {
+    decreases (@undisputed_count(), is_assumed.count(is_set => is_set))
+    invariant @gains_on(old self)
+    invariant @undisputed_count() < (old self).undisputed_count()
+      or @versions.size == old @versions.size
+      or not can_agree(@calendar, @archive, version)
     invariant @follows(old self) and is_assumed.size == @order.size
     invariant every id in @order {
       if is_assumed[id] { version.has(id) }
@@ -255,10 +289,19 @@ fn Search.make_room_for(edit self, version: [ClueId]) {
 
     // A source that contradicts itself can only be believed on its other points.
     if conflict.all(id => is_assumed[id]) {
+      proof fewer_still_agree(@calendar, @archive, conflict, version)
+      proof conflict_has_a_clue(@calendar, @archive, conflict)
+      spec was_assumed = is_assumed
       prove are_among(conflict.sorted(), version)
       prove every id in conflict { conflict.sorted().has(id) }
       prove every id in credible(version, @conflicts) { not conflict.has(id) }
-      for id in conflict {
+      for done, id in conflict {
+        invariant if done == 0 {
+          is_assumed == was_assumed
+        } else {
+          is_assumed.count(is_set => is_set) < was_assumed.count(is_set => is_set)
+        }
+
         invariant every other in credible(version, @conflicts) { is_assumed[other] }
 
         is_assumed[id] = false
@@ -279,25 +322,35 @@ fn in_search_order(archive: Archive, ids: [ClueId]) -> List<ClueId> {
 
 pub fn find_conflicts(calendar: Calendar, archive: Archive) -> Findings {
   claim result.are_fair(calendar, archive)
+  claim terminates
 
   ids = List.filled_by(archive.clues.size, id => ClueId(id))
   order = in_search_order(archive, ids)
   var search = Search { calendar, archive, order, is_disputed: List.filled(ids.size, false) }
 
   var tried = 0
+  spec var doubtful = search.versions.size  // Versions after the first so many are consistent.
   while tried < search.versions.size {
+    decreases (search.undisputed_count(), max(doubtful - tried, 0), search.versions.size - tried)
+    invariant search.agree_from(doubtful)
     invariant identical(search.calendar, calendar) and identical(search.archive, archive)
     invariant 0 <= tried <= search.versions.size and search.versions.has([])
     invariant every at in 0..tried {
       has_room(calendar, archive, search.conflicts, search.versions[at])
     }
 
-    spec earlier = search.conflicts
+    spec earlier = search
     search.make_room_for(search.versions[tried])
     prove every at in 0..tried {
       has_room(calendar, archive, search.conflicts, search.versions[at])
     } by {
-      room_stays(calendar, archive, earlier, search.conflicts, search.versions[at])
+      room_stays(calendar, archive, earlier.conflicts, search.conflicts, search.versions[at])
+    }
+
+    spec doubtful = if search.undisputed_count() < earlier.undisputed_count() {
+      search.versions.size
+    } else {
+      doubtful
     }
 
     tried += 1
