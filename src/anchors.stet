@@ -53,11 +53,6 @@ pub fn find_anchored(archive: Archive, side: Side, chosen: [ClueId]) -> List<Boo
   (constraints, _) = gather(archive, chosen)
   var marks = List.filled(archive.events.size, false)
   loop {
-    invariant marks.size == archive.events.size
-    invariant every event, is_marked in marks {
-      if is_marked { is_anchored(archive, side, chosen, event) }
-    }
-
     var has_spread = false
     for done, constraint in constraints {
       invariant every event, is_marked in marks {
@@ -72,9 +67,6 @@ pub fn find_anchored(archive: Archive, side: Side, chosen: [ClueId]) -> List<Boo
       }
     }
 
-    if not has_spread {
-      prove follow_all(marks, archive, side, chosen)
-      return marks
-    }
+    if not has_spread { return marks }
   }
 }

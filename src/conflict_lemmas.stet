@@ -11,7 +11,6 @@ proof fn order_is_ignored(
   require are_among(conflict, reordered) and are_among(reordered, conflict)
   claim is_conflict(calendar, archive, reordered)
 
-  fewer_still_agree(calendar, archive, conflict, reordered)
   prove every left_out in reordered {
     can_agree(calendar, archive, reordered.filter(id => id != left_out))
   } by {
@@ -124,9 +123,7 @@ proof fn version_has_room(search: Search, findings: Findings, version: [ClueId])
   fewer_still_agree(calendar, archive, undisputed + credible(version, conflicts), agreed)
   if can_agree(calendar, archive, version) {
     // It can't hold a whole conflict, so all of it is credible.
-    prove every conflict in conflicts { not are_among(conflict, version) } by {
-      if are_among(conflict, version) { fewer_still_agree(calendar, archive, conflict, version) }
-    }
+    prove every conflict in conflicts { not are_among(conflict, version) }
 
     fewer_still_agree(calendar, archive, undisputed + version, agreed)
   }
@@ -141,10 +138,7 @@ proof fn no_conflict_is_missed(search: Search, findings: Findings) {
   Search { calendar, archive, .. } = search
   Findings { conflicts, undisputed } = findings
   version_has_room(search, findings, [])
-  fewer_still_agree(calendar, archive, undisputed, undisputed + credible([], conflicts))
-  if conflicts.is_empty() {
-    fewer_still_agree(calendar, archive, all_clues(archive), undisputed)
-  } else {
+  if not conflicts.is_empty() {
     fewer_still_agree(calendar, archive, conflicts[0], all_clues(archive))
   }
 }

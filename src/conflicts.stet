@@ -115,8 +115,6 @@ fn Search.is_consistent(edit self, chosen: [ClueId]) -> Bool {
   is_chosen = @marks(chosen)
   prove every known in @contradictions {
     if are_among(known, chosen) { not can_agree(@calendar, @archive, chosen) }
-  } by {
-    fewer_still_agree(@calendar, @archive, known, chosen)
   }
 
   if @contradictions.any(known => known.all(id => is_chosen[id])) { return false }
@@ -138,7 +136,6 @@ fn Search.first_conflict(edit self, suspects: [ClueId]) -> List<ClueId> {
   var members = List<ClueId>(), inconsistent_run = suspects.size
   while @is_consistent(members) {
     decreases inconsistent_run
-    invariant 0 <= inconsistent_run <= suspects.size and are_among(members, suspects)
     invariant not can_agree(@calendar, @archive, members + suspects[..inconsistent_run])
     invariant every left_out in members {
       can_agree(
@@ -333,7 +330,6 @@ pub fn find_conflicts(calendar: Calendar, archive: Archive) -> Findings {
   while tried < search.versions.size {
     decreases (search.undisputed_count(), max(doubtful - tried, 0), search.versions.size - tried)
     invariant search.agree_from(doubtful)
-    invariant identical(search.calendar, calendar) and identical(search.archive, archive)
     invariant 0 <= tried <= search.versions.size and search.versions.has([])
     invariant every at in 0..tried {
       has_room(calendar, archive, search.conflicts, search.versions[at])

@@ -250,8 +250,6 @@ fn Bounds.sweep(
 
   var last_moved: Event? = none
   for done, at in chosen {
-    invariant are_in(calendar, @days) and leave_room(calendar, side, @days, constraints)
-    invariant are_explained(calendar, side, self, constraints)
     invariant if last_moved is none {
       every i in 0..done { meets(calendar, @days, constraints[chosen[i]]) }
     }
@@ -303,6 +301,8 @@ pub fn narrow(
 
     // No move ever passes a solution.
     invariant are_in(calendar, bounds.days) and leave_room(calendar, side, bounds.days, constraints)
+
+    // Each move takes on the reasons of the bound that caused it.
     invariant are_explained(calendar, side, bounds, constraints)
 
     moved = bounds.sweep(calendar, side, constraints, everything) else return bounds

@@ -144,18 +144,6 @@ pub fn timeline_of(calendar: Calendar, archive: Archive, findings: Findings) -> 
   claim every id in all_clues(archive) { have_room(calendar, archive, [id], result) }
 
   ranges = ranges_from(calendar, archive, findings.undisputed)
-  prove every clue in archive.clues {
-    have_room(calendar, archive, testimony(archive, clue.source), ranges)
-  } by {
-    room_carries_over(
-      calendar,
-      archive,
-      findings.undisputed,
-      testimony(archive, clue.source),
-      ranges,
-    )
-  }
-
   prove every id in all_clues(archive) { have_room(calendar, archive, [id], ranges) } by {
     clue_has_room(calendar, archive, findings, id)
     room_carries_over(calendar, archive, findings.undisputed, [id], ranges)

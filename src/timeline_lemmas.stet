@@ -35,12 +35,6 @@ proof fn same_clues_same_ranges(
   prove every dates: [Day] {
     satisfy(calendar, archive, dates, chosen) == satisfy(calendar, archive, dates, same)
   }
-
-  prove every side: Side {
-    every event in 0..ranges.size {
-      is_anchored(archive, side, chosen, event) == is_anchored(archive, side, same, event)
-    }
-  }
 }
 
 // Whatever agrees with the clues that are kept also fits in their ranges.
@@ -57,12 +51,6 @@ proof fn room_carries_over(
 
   require if can_agree(calendar, archive, said) { can_agree(calendar, archive, kept + said) }
   claim have_room(calendar, archive, said, ranges)
-
-  prove every dates: [Day] {
-    if satisfy(calendar, archive, dates, kept + said) {
-      satisfy(calendar, archive, dates, kept) and satisfy(calendar, archive, dates, said)
-    }
-  }
 }
 
 // A disputed clue is on some side of its conflict, unless it's the whole of it.
