@@ -65,29 +65,47 @@ February.
 ## Conflicts
 A conflict is a set of clues that can't all be true, though they could without any one of them. The
 timeline uses none of them, even if one is from a document or most narrators agree with it. The
-remaining clues always leave room for each disputed clue, for each conflict less any one of its
-clues, and for everything that one source says, unless that source contradicts itself.
+remaining clues always leave room for each disputed clue that's possible by itself, for each conflict
+less any one of its clues, and for everything that one source says. If a source contradicts itself,
+they leave room for all that it says outside those contradictions.
 
 It's for you to settle a conflict: put `#` before the clue that you doubt, and run it again. Where
-conflicts overlap, not every combination is listed, so settling one can bring another to light.
+conflicts overlap, not every combination is listed, so settling one can bring another to light. Which
+are listed, and so which clues are set aside, can depend on how the clues are phrased. Where two
+clues have the same phrase, it can depend on the names of their events and sources too.
 
 50,000 consistent clues take under a second. Conflicts cost more: 2,500 clues with 50 conflicts take
-about a second, and 10,000 with 200 take about 40 seconds.
+about a second, and 10,000 with 200 take about 25 seconds.
 
 ## What's proved and what's tested
-These are proved for the ranges that are worked out from any set of clues, once those have been read:
-- A date that satisfies the clues is never ruled out.
+These are proved for any clues, once they've been read:
+- A date that satisfies all the clues is never ruled out.
+- A conflict is found just when the clues can't all be true, and the exit code says so, unless the
+  output was lost.
+- Each conflict is real, and has no needless clue.
+- The timeline uses exactly the clues that are in none of the conflicts found, which is all of them
+  when they agree. The clues that it uses can all be true, and leave room as described above.
 - Each bound is exact: there's a way to date every event that reaches it and satisfies those clues.
-- Using more clues never moves a bound outward.
-- Narrowing always ends.
+- The clues behind a bound are undisputed, and are enough to give it.
+- A side of a range is open just when no date limits it, directly or through other events.
+- Using more of a file's clues never moves a bound outward or takes one away, so long as they agree.
+- Narrowing and the search for conflicts always end, though that doesn't say how soon.
 
-These are only tested:
-- Reading the clues and what each phrase means, which are compared with a second calendar.
-- Finding conflicts and choosing the clues that the timeline uses. The tests check that conflicts
-  are real, that room is left for every narrator, that the order of the lines doesn't change what's
-  set aside, and that a clue that's in no conflict widens nothing even when others conflict.
-- Which clues are behind a bound, whether a side of a range is shown as open, and the printing.
+It's also proved that a file is only accepted if each of its lines became a clue, or is blank or a
+comment. Splitting it into lines and recognizing a comment are only tested.
+
+The proofs start from the constraints that a clue is read as, and stop at the ranges and conflicts
+that the report is written from. These are only tested:
+- Reading a clue's source and events, and what each phrase means, which is compared with a second
+  calendar.
+- Comparisons between two files: that the order of the lines doesn't change what's set aside, that
+  names don't either if no phrase is repeated, and that a new line that's in no possible conflict
+  widens nothing, even when others conflict.
+- Writing the report, including the order of events and each conflict's sources. On drawn files of up
+  to seven events, test/drawn.py checks the printed ranges, citations and conflicts against a second
+  solver, which shares no code with the program.
 - The whole program, on an invented project of 1,000 events whose true dates are known.
+- That the program doesn't crash. The proofs are about the runs that don't.
 
 Each run checks that Python's months have 28 to 31 days and that their weekdays follow on. That
 they're the right months is tested, for every year.
