@@ -41,3 +41,10 @@ test "a phrase that no day could fit is refused" {
   expect read_dating(calendar, 0, ["between", "1953", "and", "1952"]) fails DatingProblem.backward
   expect read_dating(calendar, 0, ["around", "1952"]) fails DatingProblem.unknown_phrase
 }
+
+test "1915 may be after the 1900s" {
+  calendar = Calendar.load(1900, 2000)
+  day = read_date(calendar, ["1915"]).first
+  meaning = read_dating(calendar, 0, ["after", "1900s"])
+  expect meaning.all(constraint => constraint.holds(calendar, [day]))
+}
