@@ -48,3 +48,29 @@ test "1915 may be after the 1900s" {
   meaning = read_dating(calendar, 0, ["after", "1900s"])
   expect meaning.all(constraint => constraint.holds(calendar, [day]))
 }
+
+// The rule is given a year, and the first and last years of one reading.
+fn check_readings(form: Str, rule: fn(Int, Int, Int) -> Bool) {
+  calendar = Calendar.load(1890, 2110)
+  for first in [1900, 1950, 2000] {
+    phrase = form.replace("_", "{first}s")
+    meaning = read_dating(calendar, 0, phrase.words().list())
+    for year in 1890..=2110 {
+      may_be_meant =
+        rule(year, first, first + 9) or (first % 100 == 0 and rule(year, first, first + 99))
+      span = read_date(calendar, ["{year}"])
+      for day in [span.first, span.last] {
+        is_allowed = meaning.all(constraint => constraint.holds(calendar, [day]))
+        expect (phrase, year, is_allowed) == (phrase, year, may_be_meant)
+      }
+    }
+  }
+}
+
+test "in any phrase, a decade or a century allows just what one of its readings does" {
+  check_readings("in _", (year, first, last) => first <= year <= last)
+  check_readings("before _", (year, first, _) => year < first)
+  check_readings("after _", (year, _, last) => year > last)
+  check_readings("between 1895 and _", (year, _, last) => 1895 <= year <= last)
+  check_readings("between _ and 2105", (year, first, _) => first <= year <= 2105)
+}
