@@ -1,7 +1,7 @@
 // Reads dates, and the names of months, seasons and weekdays. Words are given in lower case.
 import time
 import ./almanac { Weekday }
-import ./calendar { Calendar, Span }
+import ./calendar { Calendar, Day, Span }
 import ./constraints { DayOfMonth, Month }
 
 pub table DateProblem | message: Str {
@@ -69,12 +69,16 @@ fn read_winter_years(word: Str) -> Int {
   year
 }
 
+// Spans so many years from the start of a word such as 1950s.
+fn span_of_years(calendar: Calendar, word: Str, years: Int) -> Span {
+  span_of_months(calendar, read_year(word.trim_suffix("s")), 1, years * 12)
+}
+
 // Reads 1952, 1950s or 1952-10-17. There's no 1911-12, which could be a month or two years.
 fn read_numeric(calendar: Calendar, word: Str) -> Span {
   if word.ends_with("0s") {
-    // The 1900s may be a decade or a century, and the century rules out neither.
-    years = if word.ends_with("00s") { 100 } else { 10 }
-    return span_of_months(calendar, read_year(word.trim_suffix("s")), 1, years * 12)
+    // The 1900s may be a decade or a century, and the century covers both.
+    return span_of_years(calendar, word, if word.ends_with("00s") { 100 } else { 10 })
   }
 
   match word.split('-').list() {
@@ -106,4 +110,10 @@ pub fn read_date(calendar: Calendar, words: [Str]) -> Span {
       span_of_day(calendar, read_year(year), month, date)
     else => fail DateProblem.not_a_date
   }
+}
+
+// Returns the soonest that a date may have ended. The 1900s may have ended with their decade.
+pub fn earliest_end(calendar: Calendar, words: [Str]) -> Day {
+  if words is [word] and word.ends_with("0s") { return span_of_years(calendar, word, 10).last }
+  read_date(calendar, words).last
 }

@@ -3,7 +3,9 @@
 import time
 import ./calendar { Calendar, Day }
 import ./constraints { Constraint, Event, Month, Pattern }
-import ./dates { DateProblem, day_of_month, month_named, months_named, read_date, weekday_named }
+import ./dates {
+  DateProblem, day_of_month, earliest_end, month_named, months_named, read_date, weekday_named,
+}
 
 pub table DatingProblem | message: Str {
   unknown_phrase        | "expected on, in, before, after or between and then a date, or a second [event]"
@@ -21,7 +23,7 @@ pub fn read_dating(calendar: Calendar, event: Event, words: [Str]) -> List<Const
       [:not_before(event, span.first), :not_after(event, span.last)]
     }
     "before" => [:not_after(event, checked_day(calendar, read_date(calendar, rest).first - 1))]
-    "after" => [:not_before(event, checked_day(calendar, read_date(calendar, rest).last + 1))]
+    "after" => [:not_before(event, checked_day(calendar, earliest_end(calendar, rest) + 1))]
     "between" => {
       middle = rest.find("and") else fail DatingProblem.unknown_phrase
       first = read_date(calendar, rest[..middle]).first
