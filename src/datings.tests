@@ -74,3 +74,9 @@ test "in any phrase, a decade or a century allows just what one of its readings 
   check_readings("between 1895 and _", (year, _, last) => 1895 <= year <= last)
   check_readings("between _ and 2105", (year, first, _) => first <= year <= 2105)
 }
+
+test "October 29 isn't taken for a day when it stands for October 1929" {
+  expect read_dating(Calendar.load(1929, 1929), 0, [
+    "in", "october", "29",
+  ]) fails DateProblem.not_a_date
+}
