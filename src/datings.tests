@@ -80,3 +80,29 @@ test "October 29 isn't taken for a day when it stands for October 1929" {
     "in", "october", "29",
   ]) fails DateProblem.not_a_date
 }
+
+test "no phrase is accepted with its year cut to two digits" {
+  calendar = Calendar.load(1899, 2001)
+  form = each(
+    "in _",
+    "in may _",
+    "in spring _",
+    "on 7 may _",
+    "on may 7 _",
+    "on _-05-07",
+    "before may _",
+    "after may _",
+    "between may _ and 2000",
+    "between 1899 and may _",
+  )
+
+  for year in 0..100 {
+    digits = year.zero_pad(2)
+    expect read_dating(calendar, 0, form.replace("_", "19{digits}").words().list()) succeeds
+    expect read_dating(
+      calendar,
+      0,
+      form.replace("_", digits).words().list(),
+    ) fails DateProblem.not_a_date
+  }
+}
