@@ -27,7 +27,7 @@
 
 ## Other rules
 - Dates are Gregorian, in Python's years 1 to 9999, and a year needs four digits.
-- `winter 1952` and `1911-12` are refused, since each can be read in two ways.
+- `winter 1952`, `1911-12` and `in October 29` are refused, since each can be read in two ways.
 - `the 1900s` may be a decade or a century, and neither is ruled out. So `in the 1900s` runs to 1999,
   and `after the 1900s` starts in 1910.
 - Someone born on February 29 has a birthday on March 1 in other years.

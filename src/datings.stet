@@ -18,7 +18,7 @@ pub fn read_dating(calendar: Calendar, event: Event, words: [Str]) -> List<Const
   rest = words[1..]
   match preposition {
     "in" | "on" => {
-      if read_pattern(rest) is some(pattern) { return [:falls_on(event, pattern)] }
+      if read_pattern(preposition, rest) is some(pattern) { return [:falls_on(event, pattern)] }
       span = read_date(calendar, rest)
       [:not_before(event, span.first), :not_after(event, span.last)]
     }
@@ -43,11 +43,12 @@ fn checked_day(calendar: Calendar, day: Int) -> Day {
 const leap_year = 2000
 
 // Returns none if the words aren't a pattern, in which case they may be a date.
-fn read_pattern(words: [Str]) -> Pattern? {
+fn read_pattern(preposition: Str, words: [Str]) -> Pattern? {
   match words {
     ["a", name] | [name] if weekday_named(name) is some(weekday) => :weekday(weekday)
     [name] => months_named(name).map(run => :months(run.first, run.last))
     [from, "to", to] => :months((try months_named(from)).first, (try months_named(to)).last)
+    [_, _] if preposition == "in" => none  // The 29 of "in October 29" may be a year.
     [date, name] if month_named(name) is some(month) => anniversary(month, date)
     [name, date] if month_named(name) is some(month) => anniversary(month, date)
     else => none
