@@ -94,3 +94,8 @@ test "any phrase of up to four words is either a clue or a complaint" {
     }
   }
 }
+
+test "two narrators with maiden names aren't taken for one" {
+  text = "Mary (Roy) Tremblay (tape 1): [x] in 1952\nMary (Hill) Kowalchuk (tape 2): [x] in 1953"
+  expect complaints(text).map(((line, _)) => line) == [1, 2]
+}
