@@ -32,6 +32,8 @@
   and `after the 1900s` starts in 1910.
 - Someone born on February 29 has a birthday on March 1 in other years.
 - An event can't be dated from itself.
+- Parentheses after a source have to be closed, and no word may follow them. So `Ann (Roy) Hill` is
+  refused, since `Hill` could belong to the name or to the citation.
 - Names of events and sources match whatever their case and spacing, and whether an apostrophe is
   straight or curly. Accents count. A misspelled name is a new event.
 - "The", "of" and commas after words are ignored in a phrase. Numbers up to twelve may be words.

@@ -33,6 +33,7 @@ pub data BadLines { lines: List<BadLine> }
 table LineProblem | message: Str {
   not_utf8        | "the line isn't UTF-8"
   no_source       | "expected a source and a colon before the first [event]"
+  bad_citation    | "expected the source's whole name, then any (citation), and then the colon"
   bad_brackets    | "expected [event] and a phrase, or [event], a phrase and [other event]"
   same_event      | "an event can't be dated from itself"
   hidden_line     | "a soft line break or a page break doesn't end a comment, so use a plain new line"
@@ -60,6 +61,26 @@ fn close_bracket(text: Str) -> (Str, Str) {
   (name, rest)
 }
 
+// Words after a citation are refused. They could be more of it, as in "Ann (tape 1), side B", or
+// tell two narrators apart, as in "Ann (Roy) Hill".
+fn without_citation(credit: Str) -> Str {
+  source = credit.cut('(').0
+  var depth = 0
+  for at, byte in credit.bytes {
+    match byte {
+      '(' => depth += 1
+      ')' => depth -= 1
+      ' ' => {}
+      else => if depth == 0 and at > source.size { fail LineProblem.bad_citation }
+    }
+
+    if depth < 0 { fail LineProblem.bad_citation }
+  }
+
+  if depth > 0 { fail LineProblem.bad_citation }
+  source
+}
+
 fn phrase_words(phrase: Str) -> List<Str> {
   phrase.words().map(word => word.trim_suffix(",")).filter(word => word is not "the" | "of")
 }
@@ -69,7 +90,7 @@ fn read_clue(calendar: Calendar, edit names: Names, line: Int, text: Str) -> Clu
 
   start = text.find('[') else fail LineProblem.bad_brackets
   credit = (text[..start].trim().strip_suffix(":") else fail LineProblem.no_source).trim()
-  source = key_of(credit.cut('(').0)
+  source = key_of(without_citation(credit))
   if source.is_empty() { fail LineProblem.no_source }
 
   parts = text[start + 1..].split('[').list()
