@@ -120,3 +120,12 @@ test "a citation may have parentheses inside it, or be in several parts" {
   credit = each("Ann", "Ann(1)", "Ann (tape 1 (side B), 12:40)", "Ann (née Roy) (tape 1)")
   expect read("{credit}: [x] in 1952").clues[0].source == "ann"
 }
+
+test "names that look the same are one event" {
+  twin = each("fire of ‘52", "fi\u{ad}re of '52", "fire of '52\u{200b}")
+  expect read("A: [fire of '52] in 1952\nB: [{twin}] in 1953").events == ["fire of '52"]
+}
+
+test "a clue stays commented out behind the byte-order mark of a second file" {
+  expect read("A: [x] in 1952\n\u{feff}# B: [x] in 1953").clues.size == 1
+}
