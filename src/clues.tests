@@ -129,3 +129,22 @@ test "names that look the same are one event" {
 test "a clue stays commented out behind the byte-order mark of a second file" {
   expect read("A: [x] in 1952\n\u{feff}# B: [x] in 1953").clues.size == 1
 }
+
+test "no invisible character changes how a file is read, wherever it's put" {
+  calendar = Calendar.load(1952, 1952)
+  plain = "# A: [x] in 1952\n\nA B (1): [x y] after [z]\nA B: [z] in 1952\n"
+  expected = read_archive(calendar, plain)
+  for code in 0..=0xffff {
+    unseen = Char.of(u32(code)) else continue
+    if not unicode.is_default_ignorable(unseen) { continue }
+    for at in 0..=plain.size {
+      expect read_archive(calendar, "{plain[..at]}{unseen}{plain[at..]}") == expected
+    }
+  }
+}
+
+test "no way of curling a quotation mark makes a new event or a new source" {
+  (straight, curled) = each(("'", "‘"), ("'", "’"), ("'", "\u{2bc}"), ("\"", "“"), ("\"", "”"))
+  archive = read("A{straight}B: [x{straight}] in 1952\nA{curled}B: [x{curled}] in 1953")
+  expect archive.events.size == 1 and archive.clues[0].source == archive.clues[1].source
+}
