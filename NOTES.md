@@ -34,8 +34,10 @@
 - An event can't be dated from itself.
 - Parentheses after a source have to be closed, and no word may follow them. So `Ann (Roy) Hill` is
   refused, since `Hill` could belong to the name or to the citation.
-- Names of events and sources match whatever their case and spacing, and whether an apostrophe is
-  straight or curly. Accents count. A misspelled name is a new event.
+- Names of events and sources match whatever their case and spacing, and whether an apostrophe or a
+  quotation mark is straight or curly. Accents count. A misspelled name is a new event.
+- Characters that can't be seen, such as soft hyphens, joiners and byte-order marks, are ignored and
+  aren't printed.
 - "The", "of" and commas after words are ignored in a phrase. Numbers up to twelve may be words.
 - A soft line break or a page break counts as a space. In the middle of a comment it makes a bad
   line, since it could hide a clue.

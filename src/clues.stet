@@ -39,11 +39,23 @@ table LineProblem | message: Str {
   hidden_line     | "a soft line break or a page break doesn't end a comment, so use a plain new line"
 }
 
-// Makes typed text safe to print, with one space between its words.
-fn tidy(text: Str) -> Text { printf.replace_control_chars(unicode.words(text).join(" ")) }
+// Makes typed text safe to print, with one space between its words. Pasted text brings characters
+// that can't be seen, which are dropped so that a line means what it looks like.
+fn tidy(text: Str) -> Text {
+  visible = Text.from_chars(text.chars.filter(c => not unicode.is_default_ignorable(c)))
+  printf.replace_control_chars(unicode.words(visible).join(" "))
+}
 
-// Word processors curl apostrophes, which mustn't turn one name into two.
-fn key_of(name: Str) -> Text { unicode.name_key(name).replace("’", "'") }
+table straightened(c: Char) -> Char {
+  '‘' or '’' or '\u{2bc}' => '\''
+  '“' or '”'              => '"'
+  else                    => c
+}
+
+// Word processors curl apostrophes and quotation marks, which mustn't turn one name into two.
+fn key_of(name: Str) -> Text {
+  Text.from_chars(unicode.name_key(name).chars.map(straightened))
+}
 
 // The names of the events so far, and the event that each key stands for.
 type Names { typed: List<Text> = [], by_key: Map<Text, Event> = Map() }
