@@ -117,18 +117,22 @@ test "no name matters if no two clues have the same phrase" (seed: u32) {
   for name in ["fire", "mill", "ann"] { expect renamed(lines, name, "zoo") == expected }
 }
 
+const tied_lines = [
+  "Cy: [c] the month after [d]",
+  "Di: [a] the year before [c]",
+  "Di: [d] two or three weeks before [e]",
+  "Ann: [c] two or three weeks before [e]",
+  "Cy: [c] in spring",
+  "Bob: [d] 10 days after [e]",
+  "Di: [a] the same day as [d]",
+]
+
 // This is a limit of the search, and an open question in NOTES.md. Both answers keep every rule.
 test "names break a tie between clues that have the same phrase" {
-  lines = [
-    "Cy: [c] the month after [d]",
-    "Di: [a] the year before [c]",
-    "Di: [d] two or three weeks before [e]",
-    "Ann: [c] two or three weeks before [e]",
-    "Cy: [c] in spring",
-    "Bob: [d] 10 days after [e]",
-    "Di: [a] the same day as [d]",
-  ]
+  expect findings_in(tied_lines).undisputed == []
+  expect renamed(tied_lines, "[c]", "[z]").undisputed == [3]
+}
 
-  expect findings_in(lines).undisputed == []
-  expect renamed(lines, "[c]", "[z]").undisputed == [3]
+test "a capital letter doesn't break that tie" {
+  expect renamed(tied_lines, "Di: [d]", "Di: [D]") == findings_in(tied_lines)
 }
