@@ -136,3 +136,22 @@ test "names break a tie between clues that have the same phrase" {
 test "a capital letter doesn't break that tie" {
   expect renamed(tied_lines, "Di: [d]", "Di: [D]") == findings_in(tied_lines)
 }
+
+// Types the same clue in one of the other ways that NOTES.md allows.
+fn retyped(edit rng: random.Rng, line: Line) -> Text {
+  match rng.below(4) {
+    0 => line.text().upper_ascii()
+    1 => line.text().replace("[", "[ ")
+    2 => line.text().replace("] the ", "] ")
+    else => line.text()
+  }
+}
+
+test "how a clue is typed never changes when it's tried" (lines: Lines, seed: u8) {
+  calendar = sample_calendar()
+  twice = lines + lines.map(line => Line { ..line, event: :mill, narrator: :bob })  // to make ties
+  var rng = random.new(seed)
+  archive = read_archive(calendar, twice.map(line => retyped(edit rng, line)).join("\n"))
+  ids = List.filled_by(twice.size, id => ClueId(id))
+  expect in_search_order(archive, ids) == in_search_order(archive_of(calendar, twice), ids)
+}
