@@ -21,8 +21,8 @@ pub data Clue {
   meaning: List<Constraint>,
 }
 
-// Each event's name is as it was first typed.
-pub data Archive { events: List<Text>, clues: List<Clue> }
+// Each event's name is as it was first typed, and its key is the same however it's typed.
+pub data Archive { events: List<Text>, event_keys: List<Text>, clues: List<Clue> }
 
 // A clue's position in its Archive.
 pub type ClueId = Size
@@ -175,7 +175,7 @@ pub fn read_archive(calendar: Calendar, contents: [u8]) -> Archive {
   }
 
   if not bad_lines.is_empty() { fail BadLines { lines: bad_lines } }
-  Archive { events: names.typed, clues }
+  Archive { events: names.typed, event_keys: names.by_key.keys(), clues }
 }
 
 // A lone CR ends a line too. Otherwise a file of them that began with a comment would be all

@@ -313,7 +313,9 @@ fn Search.make_room_for(edit self, version: [ClueId]) {
 fn in_search_order(archive: Archive, ids: [ClueId]) -> List<ClueId> {
   ids.sorted_by(id => {
     clue = archive.clues[id]
-    (clue.other is not none, clue.phrase[..], clue.statement[..], clue.source[..])
+    event = archive.event_keys[clue.event][..]
+    other = if clue.other is some(related) { archive.event_keys[related][..] } else { "" }
+    (clue.other is not none, clue.phrase[..], event, other, clue.source[..])
   })
 }
 
