@@ -61,3 +61,8 @@ test "long clues wrap, and a fourth source starts a new row" {
 test "a clue that's impossible alone" {
   expect shown(["Ann: [a] 99 years after [b]"]).ends_with("Line 1 doesn't fit in the calendar.\n")
 }
+
+test "Émile comes before Eva and Zoë" {
+  expect shown(["Zoë: [a] in 1952", "Émile: [a] in 1953", "Eva: [a] in 1954"]).lines()[0]
+    == "    line 2, Émile:  |  line 3, Eva:  |  line 1, Zoë:"
+}
