@@ -66,3 +66,14 @@ test "Émile comes before Eva and Zoë" {
   expect shown(["Zoë: [a] in 1952", "Émile: [a] in 1953", "Eva: [a] in 1954"]).lines()[0]
     == "    line 2, Émile:  |  line 3, Eva:  |  line 1, Zoë:"
 }
+
+test "an accent never takes a source out of alphabetical order" {
+  (accented, plain) = each(("À", "a"), ("ç", "C"), ("è", "e"), ("Î", "i"), ("ö", "O"), ("š", "s"))
+  start = each("", "M")
+  text = shown([
+    "{start}{plain}z: [a] in 1952",
+    "{start}{accented}m: [a] in 1953",
+    "{start}{plain}a: [a] in 1954",
+  ])
+  expect text.lines()[0].words().filter(word => word.ends_with(",")) == ["3,", "2,", "1,"]
+}
