@@ -78,11 +78,16 @@ fn explain(calendar: Calendar, archive: Archive, conflict: [ClueId]) -> Text {
   }
 }
 
+fn without_accents(name: Str) -> Text {
+  Text.from_chars(unicode.nfd(name).chars.filter(c => unicode.category(c) is not :nonspacing_mark))
+}
+
 pub fn Dispute.describe(self, calendar: Calendar, archive: Archive) -> Text {
   by_source = @clues.group_by(id => archive.clues[id].source)
   across = min(by_source.size, columns_per_page)
   width = (page_width - indent.size - divider.size * (across - 1)) / across
-  columns = by_source.keys().sorted().map(source => column_of(archive, by_source[source], width))
+  sources = by_source.keys().sorted_by(source => (without_accents(source), source[..]))
+  columns = sources.map(source => column_of(archive, by_source[source], width))
 
   var text = ""
   for page in columns.chunks(across) { text.add("{side_by_side(page)}\n") }
