@@ -1,6 +1,7 @@
 import ./clues { read_archive }
 import ./conflicts { find_conflicts }
 import ./samples { Lines, archive_of, sample_calendar }
+import ./timeline { bounds_from }
 
 test "every clue is printed with its source, and a disputed one only among the conflicts" (
   lines: Lines,
@@ -25,4 +26,21 @@ test "a bound at the end of the calendar has a reason" {
         earliest  line 1, Ann: [a] in 9999
         latest    the end of the calendar
     """)
+}
+
+test "a bound's clues give it alone, or else the calendar is named with them" (lines: Lines) {
+  calendar = Calendar.load(1952, 1955)  // The sample dates touch both ends.
+  archive = archive_of(calendar, lines)
+  for event, range in timeline_of(calendar, archive, find_conflicts(calendar, archive)) {
+    text = evidence(archive, range, [])
+    if range.earliest is some(bound) {
+      alone = bounds_from(calendar, archive, :earliest, bound.reasons)[event]
+      expect (alone?.day == bound.day) != text.contains("the start of the calendar")
+    }
+
+    if range.latest is some(bound) {
+      alone = bounds_from(calendar, archive, :latest, bound.reasons)[event]
+      expect (alone?.day == bound.day) != text.contains("the end of the calendar")
+    }
+  }
 }
