@@ -22,7 +22,7 @@
 4. A conflict is real: its clues can't all be true, and none of them is there needlessly.
 5. The command never decides which narrator is right. The timeline leaves room for each of them,
    however many others disagree and whoever was entered first.
-6. The clues printed behind a bound are enough to give that bound.
+6. The reasons printed behind a bound are enough to give that bound.
 7. A line that I typed is never skipped in silence.
 
 ## Other rules
@@ -43,6 +43,7 @@
   line, since it could hide a clue.
 - If any line is bad, all the bad lines are reported and no timeline is printed.
 - A side of a range is open unless some date limits it, directly or through other events.
+- A bound that's counted from the start or the end of the calendar says so, above its clues.
 - The timeline is in order of earliest day, or of latest day where there's no earliest. Undated
   events come last.
 - Conflicts that share a clue are shown under one number, with sources in alphabetical order.

@@ -2,7 +2,7 @@
 // or through other events. The others are only limited by the end of the calendar, which isn't
 // worth showing.
 import ./agreement { gather }
-import ./clues { Archive, ClueId }
+import ./clues { Archive, Clue, ClueId }
 import ./constraints { Constraint, Event, is_about }
 import ./narrowing { Side }
 
@@ -28,6 +28,13 @@ pub spec fn is_anchored(archive: Archive, side: Side, chosen: [ClueId], event: I
   0 <= event < archive.events.size and every marks: [Bool] {
     if follow_all(marks, archive, side, chosen) { marks[event] }
   }
+}
+
+// The clue anchors its event without help from any other.
+pub fn gives_a_date(clue: Clue, side: Side) -> Bool {
+  clue.meaning.any(
+    constraint => (side, constraint) is (:earliest, :not_before(_, _)) | (:latest, :not_after(_, _))
+  )
 }
 
 fn anchored_by(constraint: Constraint, side: Side, marks: [Bool]) -> Event? {

@@ -1,37 +1,56 @@
 // Writes the timeline, with the clues behind each bound, and then the conflicts.
+import ./anchors { gives_a_date }
 import ./calendar { Calendar }
 import ./clues { Archive, ClueId }
 import ./conflicts { Findings }
 import ./disputes { Dispute, group_conflicts }
-import ./timeline { Range, in_date_order, timeline_of }
+import ./narrowing { Side }
+import ./timeline { Bound, Range, in_date_order, timeline_of }
 
 const label_width = 10
 
-// Lists clues under an event, with a label beside the first.
-fn labeled(archive: Archive, label: Str, ids: [ClueId]) -> Text {
+// Lists rows under an event, with a label beside the first.
+fn labeled(label: Str, rows: [Text]) -> Text {
   var text = ""
-  for at, id in ids {
-    clue = archive.clues[id]
+  for at, row in rows {
     margin = (if at == 0 { label } else { "" }).pad_end(label_width)
-    text.add("    {margin}line {clue.line}, {clue.credit}: {clue.statement}\n")
+    text.add("    {margin}{row}\n")
   }
 
   text
 }
 
+fn quoted(archive: Archive, ids: [ClueId]) -> List<Text> {
+  ids.map(id => {
+    clue = archive.clues[id]
+    "line {clue.line}, {clue.credit}: {clue.statement}"
+  })
+}
+
+// A bound is counted from a date that somebody gave, or else from an end of the calendar.
+fn reasons_for(archive: Archive, side: Side, found: Bound?) -> List<Text> {
+  bound = found else return []
+  var rows = quoted(archive, bound.reasons)
+  if not bound.reasons.any(id => gives_a_date(archive.clues[id], side)) {
+    rows.insert(0, "the {if side is :earliest { "start" } else { "end" }} of the calendar")
+  }
+
+  rows
+}
+
 // `own_clues` are the undisputed clues that begin with the event. Those behind neither bound are
 // listed too, since they may rule out days inside the range, and so that no clue goes unprinted.
 fn evidence(archive: Archive, range: Range, own_clues: [ClueId]) -> Text {
-  earliest = range.earliest?.reasons else []
-  latest = range.latest?.reasons else []
+  earliest = reasons_for(archive, :earliest, range.earliest)
+  latest = reasons_for(archive, :latest, range.latest)
   behind_bounds = if earliest.sorted() == latest.sorted() {
-    labeled(archive, "both", earliest)
+    labeled("both", earliest)
   } else {
-    labeled(archive, "earliest", earliest) + labeled(archive, "latest", latest)
+    labeled("earliest", earliest) + labeled("latest", latest)
   }
 
-  others = own_clues.filter(id => not earliest.has(id) and not latest.has(id))
-  behind_bounds + labeled(archive, "also", others)
+  others = quoted(archive, own_clues).filter(row => not earliest.has(row) and not latest.has(row))
+  behind_bounds + labeled("also", others)
 }
 
 // Returns, for each event, the numbers of the disputes that name it.
