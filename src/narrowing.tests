@@ -68,3 +68,11 @@ fn Step.constraint(self) -> Constraint {
     :gap(from, to, scale, at_least) => :gap(Gap { from, to, scale, at_least })
   }
 }
+
+test "a circle is found quickly when a chain of events hangs from it" {
+  calendar = Calendar.load(1900, 1999)
+  var given: List<Constraint> = [days_apart(1, 0, 1)]
+  for event in 0..1000 { given.push(days_apart(event, event + 1, 1)) }
+
+  expect narrow(calendar, :earliest, 1001, given) fails Contradiction { .. }
+}
