@@ -1,3 +1,5 @@
+import random
+
 fn days_apart(from: Event, to: Event, at_least: i32) -> Constraint {
   :gap(Gap { from, to, scale: :days, at_least })
 }
@@ -75,4 +77,21 @@ test "a circle is found quickly when a chain of events hangs from it" {
   for event in 0..1000 { given.push(days_apart(event, event + 1, 1)) }
 
   expect narrow(calendar, :earliest, 1001, given) fails Contradiction { .. }
+}
+
+test "a circle is found quickly anywhere in a chain, from either side and in any order" {
+  calendar = Calendar.load(1900, 1999)
+  var given = List<Constraint>()
+  for event in 0..1000 { given.push(days_apart(event, event + 1, 1)) }
+
+  (first, last) = each((0, 1), (500, 503), (999, 1000))
+  given.insert(first, days_apart(last, first, 1))
+  var rng = random.new(1)
+  match each("forward", "backward", "shuffled") {
+    "backward" => given.reverse()
+    "shuffled" => rng.shuffle(edit given)
+    else => {}
+  }
+
+  expect narrow(calendar, each(Side.all), 1001, given) fails Contradiction { .. }
 }
