@@ -266,6 +266,18 @@ fn Bounds.sweep(
   last_moved
 }
 
+// Says where to carry on after each step of a trail has moved its event. That's the first step that
+// depends on the event if the trail has come round in a circle, and otherwise the next.
+fn next_steps(side: Side, constraints: [Constraint], trail: [Size]) -> List<Int> {
+  var first_steps = Map<Event, Int>(), next = List<Int>()
+  for step, at in trail {
+    if cause_of(constraints[at], side) is some(cause) { _ = first_steps.get_or_insert(cause, step) }
+    next.push(first_steps.get(moved_by(constraints[at], side)) else step + 1)
+  }
+
+  next
+}
+
 pub fn narrow(
   calendar: Calendar,
   side: Side,
@@ -308,10 +320,16 @@ pub fn narrow(
     moved = bounds.sweep(calendar, side, constraints, everything) else return bounds
 
     // Constraints that contradict each other in a circle can chase an event across the whole
-    // calendar, a day at a time. So settle those behind the last move without dragging the rest.
-    circle = copy bounds.reasons[moved]
-    while bounds.sweep(calendar, side, constraints, circle) is not none {
-      decreases room_left(calendar, side, bounds.days)
+    // calendar, a day at a time. So retrace those behind the last move, and settle each circle on
+    // the way before moving the events that follow it.
+    trail = copy bounds.reasons[moved]
+    after_move = next_steps(side, constraints, trail)
+    var step = 0
+    while step < trail.size {
+      decreases (room_left(calendar, side, bounds.days), trail.size - step)
+
+      has_moved = bounds.mend(calendar, side, constraints, trail[step]) is not none
+      step = if has_moved { after_move[step] } else { step + 1 }
     }
   }
 }
