@@ -29,12 +29,20 @@ fn complain(outcome: Outcome, message: Str) -> u8 {
 }
 
 fn main() -> u8 {
-  // The report is about all the clues that were read.
+  // The report is about all the clues in the input.
+  claim before read_archive(_, contents) { io.Reader.read_all returned contents }
   claim before write_report(used, reported, _) { read_archive(used, _) returned reported }
 
   // Unless the output is lost, the exit code says whether they can all be true.
   claim every read_archive(used, _) returned given {
     result == 3 or result == if can_agree(used, given, all_clues(given)) { 0 } else { 1 }
+  }
+
+  claim if result == 3 { Calendar.load failed _ or io.with_stdout failed _ }
+
+  // It never gives that verdict without printing the whole report.
+  claim after read_archive(_, _) returned _ {
+    result == 3 or any write_report(_, _, _) returned report { io.printed() == report.bytes }
   }
 
   options = cli.read<Options>("recollect") catch e { return cli.report(e) }
