@@ -56,10 +56,14 @@ pub fn find_anchored(archive: Archive, side: Side, chosen: [ClueId]) -> List<Boo
 
   claim result.size == archive.events.size
   claim every event, is_marked in result { is_marked == is_anchored(archive, side, chosen, event) }
+  claim terminates
 
   (constraints, _) = gather(archive, chosen)
   var marks = List.filled(archive.events.size, false)
   loop {
+    decreases marks.count(is_marked => not is_marked)
+
+    spec unmarked = marks.count(is_marked => not is_marked)
     var has_spread = false
     for done, constraint in constraints {
       invariant every event, is_marked in marks {
@@ -67,6 +71,7 @@ pub fn find_anchored(archive: Archive, side: Side, chosen: [ClueId]) -> List<Boo
       }
 
       invariant has_spread or every at in 0..done { follow(marks, side, constraints[at]) }
+      invariant marks.count(is_marked => not is_marked) <= unmarked - if has_spread { 1 } else { 0 }
 
       if anchored_by(constraint, side, marks) is some(event) and not marks[event] {
         marks[event] = true
