@@ -46,13 +46,13 @@ test "the clues behind a bound are enough to give it" (lines: Lines, side: Side)
   }
 }
 
-test "a clue that's in no conflict never widens a range, even if others conflict" (
+test "a clue that isn't set aside never widens a range, even if others conflict" (
   lines: Lines,
   added: Line,
 ) {
   calendar = sample_calendar()
   longer = archive_of(calendar, lines + [added])
-  if is_in_some_conflict(calendar, longer, lines.size) { return }
+  if not find_conflicts(calendar, longer).undisputed.has(lines.size) { return }
 
   after = timeline(calendar, longer)
   for event, before in timeline(calendar, archive_of(calendar, lines)) {
@@ -64,21 +64,4 @@ test "a clue that's in no conflict never widens a range, even if others conflict
       expect after[event].latest is some(now) and now.day <= was.day
     }
   }
-}
-
-// Tries the last clue with every consistent set of those before it.
-fn is_in_some_conflict(calendar: Calendar, archive: Archive, last: ClueId) -> Bool {
-  var consistent_sets: List<List<ClueId>> = [[]]
-  for id in 0..=last {
-    for chosen in copy consistent_sets {
-      _ = narrow_by(calendar, archive, :earliest, chosen + [id]) catch _ {
-        if id == last { return true }
-        continue
-      }
-
-      consistent_sets.push(chosen + [id])
-    }
-  }
-
-  false
 }
