@@ -40,8 +40,9 @@ lines, and 3 if the output couldn't be written or Python's calendar made no sens
 
 ## Writing clues
 Each line has a source, an optional citation in parentheses, a colon, and a clue. Events go in
-square brackets, and the same name always means the same event, whoever says it. A line that begins
-with `#` is a comment.
+square brackets, and the same name always means the same event, whoever says it. Parentheses never
+tell two narrators apart, so write a maiden name without them. A line that begins with `#` is a
+comment.
 
 | `[event]` and then | Means |
 |-|-|
@@ -74,22 +75,27 @@ conflicts overlap, not every combination is listed, so settling one can bring an
 are listed, and so which clues are set aside, can depend on how the clues are phrased. Where two
 clues have the same phrase, it can depend on the names of their events and sources too.
 
-50,000 consistent clues take under a second. Conflicts cost more: 2,500 clues with 50 conflicts take
-about a second, and 10,000 with 200 take about 25 seconds.
+A project of 50,000 consistent clues takes under a second. Conflicts cost far more, and where events
+are densely linked, one mistake can make hundreds of them. A single `before` typed for `after` has
+taken up to 20 seconds among 2,500 clues, and over five minutes among 10,000. Clues that contradict
+each other in a circle, such as two narrators on which event came first, add up to about a second for
+each circle.
 
 ## What's proved and what's tested
 These are proved for any clues, once they've been read:
 - A date that satisfies all the clues is never ruled out.
 - A conflict is found just when the clues can't all be true, and the exit code says so, unless the
   output was lost.
+- Unless the output was lost, the whole report is printed.
 - Each conflict is real, and has no needless clue.
 - The timeline uses exactly the clues that are in none of the conflicts found, which is all of them
   when they agree. The clues that it uses can all be true, and leave room as described above.
 - Each bound is exact: there's a way to date every event that reaches it and satisfies those clues.
-- The clues behind a bound are undisputed, and are enough to give it.
+- The clues behind a bound are undisputed, and are enough to give it within the years 1 to 9999.
 - A side of a range is open just when no date limits it, directly or through other events.
 - Using more of a file's clues never moves a bound outward or takes one away, so long as they agree.
-- Narrowing and the search for conflicts always end, though that doesn't say how soon.
+- Narrowing, finding the open sides and the search for conflicts always end, though that doesn't say
+  how soon.
 
 It's also proved that a file is only accepted if each of its lines became a clue, or is blank or a
 comment. Splitting it into lines and recognizing a comment are only tested.
@@ -99,8 +105,8 @@ that the report is written from. These are only tested:
 - Reading a clue's source and events, and what each phrase means, which is compared with a second
   calendar.
 - Comparisons between two files: that the order of the lines doesn't change what's set aside, that
-  names don't either if no phrase is repeated, and that a new line that's in no possible conflict
-  widens nothing, even when others conflict.
+  case and spacing don't, that names don't either if no phrase is repeated, and that a new line that
+  isn't set aside widens nothing, even when others conflict.
 - Writing the report, including the order of events and each conflict's sources. On drawn files of up
   to seven events, test/drawn.py checks the printed ranges, citations and conflicts against a second
   solver, which shares no code with the program.
