@@ -78,7 +78,7 @@ clues have the same phrase, it can depend on the names of their events and sourc
 A project of 50,000 consistent clues takes under a second. Conflicts cost far more, and where events
 are densely linked, one mistake can make hundreds of them. A single `before` typed for `after` has
 taken up to 20 seconds among 2,500 clues, and over five minutes among 10,000. Clues that contradict
-each other in a circle, such as two narrators on which event came first, add up to about a second for
+each other in a circle, such as two narrators on which event came first, add roughly a second for
 each circle.
 
 ## What's proved and what's tested
