@@ -1,28 +1,7 @@
 # Notes
 
 ## Open questions
-- **Where conflicts overlap, should every clue that's in any of them be set aside?** Today the
-  search stops once there's room for every narrator, so which conflicts it finds depends on the order
-  in which it tries the clues. That order goes by their phrases, never by their lines. But between
-  clues with the same phrase it goes by the events' names and then the sources', so there renaming
-  can still change whose clues are set aside. The rules below hold either way. Finding every
-  conflict would end that, but can take exponential time, and would leave many more events undated.
-- **Should one mistake be able to undate most of a project?** Today it can, since every clue of
-  every conflict that's found is set aside. In test/large.py's project, adding one clue with `before`
-  for `after` made 491 conflicts and left 786 of 1,000 events undated. That line was in every
-  conflict. Saying so would lead the archivist to it, but would come close to deciding who's wrong.
-- **Once there's a conflict, what's a consistent clue?** Today it's one that isn't set aside. Say
-  that Ann puts [a] in 1952, Bob puts it in 1953, and a register puts [b] in 1952. Adding "[b] the same
-  year as [a]" fits the timeline, but undates [b], since Bob would otherwise be made out to be wrong.
-  The alternative is to keep [b]'s date, which trusts the register over the others.
-- **Should a documented date outrank a recollection?** Today it doesn't. Trusting the document would
-  say that one narrator is wrong, and perhaps that another is right. So a document that's
-  contradicted is set aside with the recollection, until the archivist comments one of them out.
-- **How loose is "two years before"?** People round, so it's taken as more than one year and less
-  than three. A tighter reading would rule out dates that the narrator may have meant.
-- **When are the seasons?** They're whole months, with spring from March to May. A northern winter
-  is longer than that, and has to be entered by its months. And "the spring after" a day in early
-  March is next year's, though a narrator may mean the one that had just begun.
+None.
 
 ## Rules that must always hold
 1. A date that satisfies all the clues is never ruled out.
@@ -33,8 +12,24 @@
    however many others disagree and whoever was entered first.
 6. The reasons printed behind a bound are enough to give that bound.
 7. A line that I typed is never skipped in silence.
+8. Where lines are named as the place to look for a slip, they're exactly the lines of that conflict
+   without which the clues about its events agree. So if one mistyped line is all that's wrong, it's
+   among them.
+9. Naming a line changes nothing else: not the timeline, the clues set aside, the conflicts listed
+   or the exit code.
 
 ## Other rules
+The owner has settled these:
+- Overlapping conflicts needn't all be found, and names may break ties in the search, since every
+  narrator has room either way.
+- One mistake may undate much of a project. The remedy is to name the lines to check.
+- Once there's a conflict, a consistent clue is one that isn't set aside. So a new clue that fits the
+  timeline can still undate an event, if a narrator would otherwise be made out to be wrong.
+- The program never takes a source for a document, or trusts it more, on its own judgment.
+- "Two years" is more than one and less than three, and seasons are whole months.
+- `Ann (tape 1), side B:` is a bad line.
+
+And these are the program's own:
 - Dates are Gregorian, in Python's years 1 to 9999, and a year needs four digits.
 - `winter 1952`, `1911-12` and `in October 29` are refused, since each can be read in two ways.
 - `the 1900s` may be a decade or a century, and neither is ruled out. So `in the 1900s` runs to 1999,

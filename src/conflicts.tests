@@ -127,7 +127,7 @@ const tied_lines = [
   "Di: [a] the same day as [d]",
 ]
 
-// This is a limit of the search, and an open question in NOTES.md. Both answers keep every rule.
+// This is a limit of the search, which NOTES.md allows. Both answers keep every rule.
 test "names break a tie between clues that have the same phrase" {
   expect findings_in(tied_lines).undisputed == []
   expect renamed(tied_lines, "[c]", "[z]").undisputed == [3]
