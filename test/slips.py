@@ -2,12 +2,13 @@
 """Mistypes one line of a large project, and checks the built program's report and how long it takes."""
 import hashlib
 import random
+import re
 import subprocess
 import sys
 from concurrent.futures import ThreadPoolExecutor
 
 sys.dont_write_bytecode = True
-from large import invent
+from large import check_ranges, invent
 
 # The SHA-256 of the report when each of these lines has `before` for `after`.
 KNOWN_REPORTS = {
@@ -16,13 +17,22 @@ KNOWN_REPORTS = {
     9167: "5909b8eadbe0d7c466beaf136bc49895a163bafdff671d5cdb3ed13eb0e962b6",
 }
 
+# Each kind of slip has a pattern for what was meant, and says what's typed in its place.
+SLIPS = {
+    "direction": (r"after", lambda meant: "before"),
+    "year": (r"(?<=[io]n )\d{4}", lambda meant: meant[:2] + meant[3] + meant[2]),
+    "count": (r"(?<=age )\d\d|\d\d(?= years)", lambda meant: meant[0]),
+    "event": (r"(?<=event )\d{4}", lambda meant: str(int(meant[1:]))),
+}
+
 
 def run_mistyped(lines, line, mistyped, seconds):
     """The limit is on processor time, so that it doesn't matter what else the machine is doing."""
     text = "\n".join(lines[:line - 1] + [mistyped] + lines[line:])
     done = subprocess.run(f'ulimit -t {seconds}; exec "$PROGRAM"', shell=True, input=text, capture_output=True, text=True)
     assert done.returncode >= 0, f"killed, with a limit of {seconds} s, for line {line}, {mistyped}"
-    assert (done.returncode, done.stderr) == (1, ""), (mistyped, done.returncode, done.stderr)
+    expected_code = 0 if done.stdout.endswith("\nNo conflicts.\n") else 1
+    assert (done.returncode, done.stderr) == (expected_code, ""), (mistyped, done.returncode, done.stderr)
     return done.stdout
 
 
@@ -32,10 +42,27 @@ def check_known(line):
     assert hashlib.sha256(report.encode()).hexdigest() == KNOWN_REPORTS[line], f"the report for line {line} has changed"
 
 
-def main():
+def check_drawn(kind, seed):
+    """Returns whether the slip made a conflict. Some fit the other clues by chance."""
+    rng = random.Random(f"{kind} {seed}")
+    days, lines = invent(rng, 2000)
+    pattern, typed_for = SLIPS[kind]
+    line = rng.choice([line for line, text in enumerate(lines, 1) if re.search(pattern, text)])
+    mistyped = re.sub(pattern, lambda meant: typed_for(meant[0]), lines[line - 1], count=1)
+    report = run_mistyped(lines, line, mistyped, 20)
+    if "\nCONFLICTS\n" not in report:
+        return False
+    check_ranges(report, days)
+    return True
+
+
+def main(draw_count=2):
     with ThreadPoolExecutor(3) as pool:
+        for kind in SLIPS:
+            conflicted = list(pool.map(check_drawn, [kind] * draw_count, range(draw_count)))
+            assert any(conflicted), f"no mistyped {kind} made a conflict"
         list(pool.map(check_known, KNOWN_REPORTS))
 
 
 if __name__ == "__main__":
-    main()
+    main(*map(int, sys.argv[1:]))
