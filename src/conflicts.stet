@@ -15,6 +15,7 @@ import ./agreement {
 }
 import ./calendar { Calendar, Day }
 import ./clues { Archive, ClueId }
+import ./guesses { Guess }
 
 // Each conflict is a set of clues that can't all be true, though they could without any one of
 // them. `undisputed` has every other clue. All are in the order of their lines.
@@ -75,6 +76,7 @@ type Search {
   archive: read Archive,
   order: List<ClueId>,
   is_disputed: List<Bool>,
+  guess: Guess,
   conflicts: List<List<ClueId>> = [],
   versions: List<List<ClueId>> = [[]],  // The first assumes nothing.
   disputed_sources: Set<Text> = Set(),
@@ -84,6 +86,7 @@ type Search {
 }
   claim @is_disputed.size == @archive.clues.size and @order.size == @archive.clues.size
   claim every id: ClueId { @order.has(id) == (id < @archive.clues.size) }
+  claim identical(@guess.calendar, @calendar) and identical(@guess.archive, @archive)
   claim every known in @contradictions { not can_agree(@calendar, @archive, known) }
   claim every conflict in @conflicts { is_conflict(@calendar, @archive, conflict) }
   claim every id in @order {
@@ -118,12 +121,14 @@ fn Search.is_consistent(edit self, chosen: [ClueId]) -> Bool {
   }
 
   if @contradictions.any(known => known.all(id => is_chosen[id])) { return false }
+  if @guess.fit(chosen) { return true }
 
-  _ = narrow_by(@calendar, @archive, :earliest, chosen) catch e {
+  bounds = narrow_by(@calendar, @archive, :earliest, chosen) catch e {
     @contradictions.push(e.reasons)
     return false
   }
 
+  @guess.restart_from(bounds.days)
   true
 }
 
@@ -325,7 +330,13 @@ pub fn find_conflicts(calendar: Calendar, archive: Archive) -> Findings {
 
   ids = List.filled_by(archive.clues.size, id => ClueId(id))
   order = in_search_order(archive, ids)
-  var search = Search { calendar, archive, order, is_disputed: List.filled(ids.size, false) }
+  var search = Search {
+    calendar,
+    archive,
+    order,
+    is_disputed: List.filled(ids.size, false),
+    guess: Guess(calendar, archive),
+  }
 
   var tried = 0
   spec var doubtful = search.versions.size  // Versions after the first so many are consistent.

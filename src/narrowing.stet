@@ -26,7 +26,7 @@ pub spec fn allow_all(side: Side, bounds: [Day], dates: [Day]) -> Bool {
 pub data Bounds { days: List<Day>, reasons: List<List<Size>> }
 
 // The event that has to move to mend a broken constraint.
-fn moved_by(constraint: Constraint, side: Side) -> Event {
+pub fn moved_by(constraint: Constraint, side: Side) -> Event {
   match constraint {
     :not_before(event, _) | :not_after(event, _) | :falls_on(event, _) => event
     :gap(gap) => if side is :earliest { gap.to } else { gap.from }
@@ -95,7 +95,7 @@ fn nearest_across(calendar: Calendar, side: Side, bounds: [Day], gap: Gap) -> Da
 }
 
 // Returns the day to which a broken constraint pushes its event, or none if no day will do.
-fn nearest_day(calendar: Calendar, side: Side, bounds: [Day], broken: Constraint) -> Day? {
+pub fn nearest_day(calendar: Calendar, side: Side, bounds: [Day], broken: Constraint) -> Day? {
   proved require are_in(calendar, bounds) and is_about(broken, bounds.size)
   proved require not meets(calendar, bounds, broken)
   claim if result is some(day) { day <= calendar.last_day() }
