@@ -58,10 +58,11 @@ def check_drawn(kind, seed):
 
 def main(draw_count=2):
     with ThreadPoolExecutor(3) as pool:
-        for kind in SLIPS:
-            conflicted = list(pool.map(check_drawn, [kind] * draw_count, range(draw_count)))
-            assert any(conflicted), f"no mistyped {kind} made a conflict"
-        list(pool.map(check_known, KNOWN_REPORTS))
+        known = pool.map(check_known, KNOWN_REPORTS)
+        drawn = {kind: pool.map(check_drawn, [kind] * draw_count, range(draw_count)) for kind in SLIPS}
+    list(known)  # This raises their failures.
+    for kind, conflicted in drawn.items():
+        assert sum(conflicted) > 0, f"no mistyped {kind} made a conflict"
 
 
 if __name__ == "__main__":
