@@ -4,6 +4,7 @@ import unicode
 import unicode/wrapping
 import ./calendar { Calendar }
 import ./clues { Archive, ClueId }
+import ./slips { clues_to_check }
 import ./timeline { ranges_from }
 
 const page_width = 100
@@ -61,14 +62,31 @@ fn without(calendar: Calendar, archive: Archive, conflict: [ClueId], left_out: C
   "Without line {clue.line}, the others give [{archive.events[clue.event]}] {try range.describe(calendar)}."
 }
 
+// Writes two or more items as "3, 7 and 9".
+fn listed(items: [Text]) -> Text {
+  last = items.size - 1
+  "{items[..last].join(", ")} and {items[last]}"
+}
+
+fn where_to_look(archive: Archive, named: [ClueId]) -> Text {
+  lines = named.map(id => "{archive.clues[id].line}")
+  left_out = match lines {
+    [] => return ""
+    [only] => "line {only}"
+    else => "any one of lines {listed(lines)}"
+  }
+
+  "{indent}Without {left_out}, the other clues about these events agree.\n"
+    + "{indent}That is where to look for a typing slip. It doesn't say who is right.\n\n"
+}
+
 fn explain(calendar: Calendar, archive: Archive, conflict: [ClueId]) -> Text {
   lines = conflict.map(id => "{archive.clues[id].line}")
   match lines {
     [only] => "{indent}Line {only} doesn't fit in the calendar.\n"
     [first, second] => "{indent}Lines {first} and {second} can't both be true.\n"
     else => {
-      last = lines.size - 1
-      var text = "{indent}Lines {lines[..last].join(", ")} and {lines[last]} can't all be true.\n"
+      var text = "{indent}Lines {listed(lines)} can't all be true.\n"
       for id in conflict {
         if without(calendar, archive, conflict, id) is some(note) { text.add("{indent}  {note}\n") }
       }
@@ -89,7 +107,7 @@ pub fn Dispute.describe(self, calendar: Calendar, archive: Archive) -> Text {
   sources = by_source.keys().sorted_by(source => (without_accents(source), source[..]))
   columns = sources.map(source => column_of(archive, by_source[source], width))
 
-  var text = ""
+  var text = where_to_look(archive, clues_to_check(calendar, archive, @clues))
   for page in columns.chunks(across) { text.add("{side_by_side(page)}\n") }
   for conflict in @conflicts { text.add(explain(calendar, archive, conflict)) }
   text

@@ -3,6 +3,7 @@ import server/scenarios { CommandResult, run_command }
 
 const mill_town: [u8] = embed "../examples/mill-town.txt"
 const mill_town_report: [u8] = embed "../examples/mill-town.out"
+const slip_examples = embed "../examples/slips/"
 
 fn with_tool(scene: fn()) {
   scenarios.run(main, autostart: false, files: [("mill-town.txt", mill_town)], scene)
@@ -12,6 +13,19 @@ test "the example, which has a conflict" with scenarios {
   with_tool(() => {
     expect run_command("mill-town.txt")
       == CommandResult { exit_code: 1, stdout: mill_town_report.utf8_lossy() }
+  })
+}
+
+fn slip_example(file: Str) -> Text {
+  (_, bytes) = slip_examples.first_where(((name, _)) => name == file) else panic("no such example")
+  bytes.utf8_lossy()
+}
+
+test "a large conflict names the lines to check, where that helps" with scenarios {
+  name = each("one-line", "two-lines", "three-lines", "nine-clues", "two-mistakes", "every-line")
+  with_tool(() => {
+    expect run_command("", input: slip_example("{name}.txt"))
+      == CommandResult { exit_code: 1, stdout: slip_example("{name}.out") }
   })
 }
 

@@ -24,6 +24,17 @@ def draw(rng):
     return clues
 
 
+def draw_retold(rng):
+    """Has more narrators repeat one or two of the clues, so that a small conflict can become a large one."""
+    clues = draw(rng)
+    while len(clues) > 2 and not agree(clues[:-2]):
+        clues.pop()
+    retold = rng.sample(clues[-2:], rng.randint(1, 2))
+    for source in "Ed Flo Gus Hal Ida Jo Kay Len Max Ned".split()[:rng.randint(6, 10)]:
+        clues.append(rng.choice(retold)._replace(line=len(clues) + 1, source=source))
+    return clues
+
+
 def typed(clue):
     return f"{clue.source}: [{clue.event}] {clue.phrase}" + (f" [{clue.other}]" if clue.other else "")
 
@@ -34,10 +45,30 @@ def described(first, last):
     return f"{first} or later" if first else f"{last} or earlier" if last else "undated"
 
 
-def check_conflicts(text, clues):
+def check_where_to_look(dispute, clues, seen):
+    shown = [clue for clue in clues if f"line {clue.line}, {clue.source}:" in dispute]
+    events = {event for clue in shown for event in (clue.event, clue.other) if event}
+    about = [clue for clue in clues if clue.event in events or clue.other in events]
+    lines = [str(clue.line) for clue in shown if len(shown) >= 10 and agree([c for c in about if c != clue])]
+    if len(lines) in (0, len(shown)):
+        assert "typing slip" not in dispute, "no line should be named"
+        seen["no line named"] += len(shown) >= 10
+        return
+    named = f"line {lines[0]}" if len(lines) == 1 else f"any one of lines {', '.join(lines[:-1])} and {lines[-1]}"
+    assert dispute.splitlines()[1:4] == [
+        f"    Without {named}, the other clues about these events agree.",
+        "    That is where to look for a typing slip. It doesn't say who is right.",
+        "",
+    ], f"expected {named}"
+    seen["one line named"] += len(lines) == 1
+    seen["several lines named"] += len(lines) > 1
+
+
+def check_conflicts(text, clues, seen):
     """Returns the conflicts that are shown."""
     conflicts = []
     for dispute in text.split("\nConflict ")[1:]:
+        check_where_to_look(dispute, clues, seen)
         for numbers, notes in re.findall(r"^    Lines (.*) can't \w+ be true\.\n((?:      .*\n)*)", dispute, re.M):
             conflict = [clues[int(line) - 1] for line in re.findall(r"\d+", numbers)]
             assert not agree(conflict), f"lines {numbers} agree"
@@ -89,7 +120,7 @@ def check_timeline(text, clues, kept):
     assert sorted(events) == sorted({event for clue in clues for event in (clue.event, clue.other) if event})
 
 
-def check(clues):
+def check(clues, seen):
     """Returns the conflicts that are shown."""
     text = "\n".join(map(typed, clues))
     done = subprocess.run([os.environ["PROGRAM"]], input=text, capture_output=True, text=True)
@@ -97,7 +128,7 @@ def check(clues):
         assert (done.returncode, done.stderr) == (0 if agree(clues) else 1, "")
         assert done.stdout.endswith("\nNo conflicts.\n") == (done.returncode == 0)
         timeline, _, disputes = done.stdout.removesuffix("\nNo conflicts.\n").partition("\nCONFLICTS\n")
-        conflicts = check_conflicts(disputes, clues)
+        conflicts = check_conflicts(disputes, clues, seen)
         kept = [clue for clue in clues if not any(clue in conflict for conflict in conflicts)]
         check_room(clues, kept, conflicts)
         check_timeline(timeline, clues, kept)
@@ -109,9 +140,9 @@ def check(clues):
 
 def main(file_count=120, seed=1):
     rng = random.Random(seed)
-    seen = Counter()
-    for _ in range(file_count):
-        conflicts = check(draw(rng))
+    seen = Counter({"no line named": 0, "one line named": 0, "several lines named": 0})
+    for draw_file in [draw] * file_count + [draw_retold] * (file_count // 2):
+        conflicts = check(draw_file(rng), seen)
         members = [clue for conflict in conflicts for clue in conflict]
         seen["agreement"] += not conflicts
         seen["overlap"] += len(set(members)) < len(members)

@@ -10,7 +10,7 @@ from concurrent.futures import ThreadPoolExecutor
 sys.dont_write_bytecode = True
 from large import check_ranges, invent
 
-# The SHA-256 of the report when each of these lines has `before` for `after`.
+# The SHA-256 of the report when each of these lines has `before` for `after`, less the lines that say where to look.
 KNOWN_REPORTS = {
     1560: "b77feddd6923f92554c52596032fcad070bb139626c480d5fb4381da48e82601",
     2694: "e5a17ee256d774a9a38bd1febb1244205063f210260df05acef3339305776284",
@@ -36,10 +36,18 @@ def run_mistyped(lines, line, mistyped, seconds):
     return done.stdout
 
 
+def check_named(report, line):
+    """Returns the rest of the report."""
+    hint = re.search(r"(?<=\nConflict 1\n)    Without (.*), the other clues .*\n.*\n\n", report)
+    assert hint and str(line) in re.findall(r"\d+", hint[1]), f"line {line} isn't named"
+    return report.replace(hint[0], "", 1)
+
+
 def check_known(line):
     _, lines = invent(random.Random(1), 4000)
     report = run_mistyped(lines, line, lines[line - 1].replace("after", "before"), 60)
-    assert hashlib.sha256(report.encode()).hexdigest() == KNOWN_REPORTS[line], f"the report for line {line} has changed"
+    rest = check_named(report, line)
+    assert hashlib.sha256(rest.encode()).hexdigest() == KNOWN_REPORTS[line], f"the report for line {line} has changed"
 
 
 def check_drawn(kind, seed):
@@ -53,6 +61,7 @@ def check_drawn(kind, seed):
     if "\nCONFLICTS\n" not in report:
         return False
     check_ranges(report, days)
+    check_named(report, line)
     return True
 
 
