@@ -75,11 +75,26 @@ conflicts overlap, not every combination is listed, so settling one can bring an
 are listed, and so which clues are set aside, can depend on how the clues are phrased. Where two
 clues have the same phrase, it can depend on the names of their events and sources too.
 
+## Finding a mistyped line
+Conflicts that share a clue are shown under one number, and one slip can put hundreds of clues there.
+So where ten or more are shown, the report may begin by saying which to check against the tapes:
+
+    Conflict 1
+        Without any one of lines 1 and 2, the other clues about these events agree.
+        That is where to look for a typing slip. It doesn't say who is right.
+
+It takes every clue in the file that names any of that conflict's events, whether it's shown there or
+not. A line of the conflict is named if, without that one line, those clues could all be true. A named
+line stays set aside like the rest. Nothing is said if no line would be named, or if all of them would
+be. Two mistakes close together may get no such help, since leaving out one still leaves the other.
+[examples/slips](examples/slips) has each of these cases.
+
+## How long it takes
 A project of 50,000 consistent clues takes under a second. Conflicts cost far more, and where events
-are densely linked, one mistake can make hundreds of them. A single `before` typed for `after` has
-taken up to 20 seconds among 2,500 clues, and over five minutes among 10,000. Clues that contradict
-each other in a circle, such as two narrators on which event came first, add roughly a second for
-each circle.
+are densely linked, one mistake can make a thousand or more. A single `before` typed for `after` has
+taken 1 to 2 seconds among 2,500 clues, 13 to 40 seconds among 10,000, and 47 seconds among 15,000.
+Clues that contradict each other in a circle, such as two narrators on which event came first, add
+roughly a second for each circle.
 
 ## What's proved and what's tested
 These are proved for any clues, once they've been read:
@@ -94,23 +109,27 @@ These are proved for any clues, once they've been read:
 - The clues behind a bound are undisputed, and are enough to give it within the years 1 to 9999.
 - A side of a range is open just when no date limits it, directly or through other events.
 - Using more of a file's clues never moves a bound outward or takes one away, so long as they agree.
-- Narrowing, finding the open sides and the search for conflicts always end, though that doesn't say
-  how soon.
+- Given the clues that are shown under one number, the lines to check are just those described above.
+  So if lines are named, and one line is all that's wrong with the file, it's among them.
+- Narrowing, finding the open sides, the search for conflicts and choosing the lines to check always
+  end, though that doesn't say how soon.
 
 It's also proved that a file is only accepted if each of its lines became a clue, or is blank or a
 comment. Splitting it into lines and recognizing a comment are only tested.
 
-The proofs start from the constraints that a clue is read as, and stop at the ranges and conflicts
-that the report is written from. These are only tested:
+The proofs start from the constraints that a clue is read as, and stop at the ranges, conflicts and
+lines to check that the report is written from. These are only tested:
 - Reading a clue's source and events, and what each phrase means, which is compared with a second
   calendar.
 - Comparisons between two files: that the order of the lines doesn't change what's set aside, that
   case and spacing don't, that names don't either if no phrase is repeated, and that a new line that
   isn't set aside widens nothing, even when others conflict.
-- Writing the report, including the order of events and each conflict's sources. On drawn files of up
-  to seven events, test/drawn.py checks the printed ranges, citations and conflicts against a second
-  solver, which shares no code with the program.
+- Writing the report, including the order of events, which conflicts share a number, and their
+  sources. On drawn files of up to seven events, test/drawn.py checks the printed ranges, citations,
+  conflicts and lines to check against a second solver, which shares no code with the program.
 - The whole program, on an invented project of 1,000 events whose true dates are known.
+- That one slip among 10,000 clues is reported in under a minute, and that naming lines changes nothing
+  else in the report, on the three such files in test/slips.py.
 - That the program doesn't crash. The proofs are about the runs that don't.
 
 Each run checks that Python's months have 28 to 31 days and that their weekdays follow on. That
