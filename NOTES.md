@@ -5,11 +5,12 @@ None.
 
 ## Rules that must always hold
 1. A date that satisfies all the clues is never ruled out.
-2. Adding a consistent clue never widens a range.
+2. Adding a consistent clue, which is one that's in no listed conflict, never widens a range.
 3. If the clues can't all be true, I'm shown a conflict, with the source of each clue in it.
-4. A conflict is real: its clues can't all be true, and none of them is there needlessly.
-5. The command never decides which narrator is right. The timeline leaves room for each of them,
-   however many others disagree and whoever was entered first.
+4. A conflict is real: its clues can't all be true, and none of them is there needlessly. Without any
+   one of its recollections, its others agree with everything that stands.
+5. The command never decides between narrators whom the standing documents allow. The timeline leaves
+   room for each of them, however many others disagree and whoever was entered first.
 6. The reasons printed behind a bound are enough to give that bound.
 7. A line that I typed is never skipped in silence.
 8. Where lines are named as the place to look for a slip, they're exactly the lines of that conflict
@@ -17,15 +18,23 @@ None.
    among them.
 9. Naming a line changes nothing else: not the timeline, the clues set aside, the conflicts listed
    or the exit code.
+10. The documented clues that *stand* are those that would be kept if the documented clues were the
+    whole file. The timeline always uses them. Every other clue is a *recollection*, and is set aside
+    just when it's in a listed conflict.
+11. No unmarked clue, however many agree with it, changes which documented clues stand or takes a range
+    outside what they alone give.
+12. A file with no marks gets exactly the report that it got before there were marks, as quickly.
 
 ## Other rules
 The owner has settled these:
 - Overlapping conflicts needn't all be found, and names may break ties in the search, since every
   narrator has room either way.
 - One mistake may undate much of a project. The remedy is to name the lines to check.
-- Once there's a conflict, a consistent clue is one that isn't set aside. So a new clue that fits the
-  timeline can still undate an event, if a narrator would otherwise be made out to be wrong.
-- The program never takes a source for a document, or trusts it more, on its own judgment.
+- A new clue that fits the timeline can still be in a conflict, and so undate an event, if a narrator
+  would otherwise be made out to be wrong.
+- The program never takes a source for a document, or trusts it more, on its own judgment. Only
+  `(documented)` at the end of a clue, after a space, marks it, and it marks that clue alone.
+- Where different documents would show the same recollections to conflict, one such conflict is listed.
 - "Two years" is more than one and less than three, and seasons are whole months.
 - `Ann (tape 1), side B:` is a bad line.
 
@@ -51,4 +60,8 @@ And these are the program's own:
 - A bound that's counted from the start or the end of the calendar says so, above its clues.
 - The timeline is in order of earliest day, or of latest day where there's no earliest. Undated
   events come last.
-- Conflicts that share a clue are shown under one number, with sources in alphabetical order.
+- Conflicts that share a recollection are shown under one number, with sources in alphabetical order.
+- Conflicts are in order of their first lines, then their second and so on, counting standing clues.
+  Numbers are in the order of their first conflicts.
+- Which documents are shown against some recollections goes by their words, and not by their lines.
+  Those that date one event are preferred to those that relate two.
