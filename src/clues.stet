@@ -2,6 +2,8 @@
 //
 //     SOURCE (CITATION): [EVENT] PHRASE
 //     SOURCE (CITATION): [EVENT] PHRASE [OTHER EVENT]
+//
+// Either may end with the mark `(documented)`.
 import printf
 import unicode
 import ./calendar { Calendar }
@@ -15,10 +17,11 @@ pub data Clue {
   credit: Text,     // the source as it was typed, with any citation
   source: Text,     // the same for every clue from one narrator or document
   statement: Text,  // the rest of the line
-  phrase: Text,     // the words of the statement that count, without its events
+  phrase: Text,     // the words of the statement that count, without its events or its mark
   event: Event,
   other: Event?,
   meaning: List<Constraint>,
+  is_documented: Bool,
 }
 
 // Each event's name is as it was first typed, and its key is the same however it's typed.
@@ -36,6 +39,7 @@ table LineProblem | message: Str {
   bad_citation    | "expected the source's whole name, then any (citation), and then the colon"
   bad_brackets    | "expected [event] and a phrase, or [event], a phrase and [other event]"
   same_event      | "an event can't be dated from itself"
+  two_marks       | "a clue can only be marked (documented) once"
   hidden_line     | "a soft line break or a page break doesn't end a comment, so use a plain new line"
 }
 
@@ -97,6 +101,14 @@ fn phrase_words(phrase: Str) -> List<Str> {
   phrase.words().map(word => word.trim_suffix(",")).filter(word => word is not "the" | "of")
 }
 
+const mark = " (documented)"
+
+// Returns none if the statement doesn't end with the mark.
+fn strip_mark(statement: Str) -> Str? {
+  if not statement.last_bytes(mark.size).equals_no_case_ascii(mark) { return none }
+  statement[..statement.size - mark.size]
+}
+
 fn read_clue(calendar: Calendar, edit names: Names, line: Int, text: Str) -> Clue {
   claim if succeeds { result.line == line }
 
@@ -105,7 +117,12 @@ fn read_clue(calendar: Calendar, edit names: Names, line: Int, text: Str) -> Clu
   source = key_of(without_citation(credit))
   if source.is_empty() { fail LineProblem.no_source }
 
-  parts = text[start + 1..].split('[').list()
+  statement = text[start..]
+  before_mark = strip_mark(statement)
+  unmarked = before_mark else statement
+  if strip_mark(unmarked) is not none { fail LineProblem.two_marks }
+
+  parts = unmarked[1..].split('[').list()
   (name, typed_phrase) = close_bracket(parts[0])
   event = names.event(name)
   other: Event? = match parts {
@@ -123,7 +140,8 @@ fn read_clue(calendar: Calendar, edit names: Names, line: Int, text: Str) -> Clu
   }
 
   phrase = words.join(" ")
-  Clue { line, credit, source, statement: text[start..], phrase, event, other, meaning }
+  is_documented = before_mark is not none
+  Clue { line, credit, source, statement, phrase, event, other, meaning, is_documented }
 }
 
 // Word processors show these characters as line breaks, but other editors don't count them.

@@ -19,6 +19,7 @@ test "a clue keeps its line, its source and its words" {
       event: 0,
       other: 1,
       meaning: read_relation(0, ["spring", "after"], 1),
+      is_documented: false,
     },
   ]
 }
@@ -147,4 +148,40 @@ test "no way of curling a quotation mark makes a new event or a new source" {
   (straight, curled) = each(("'", "‘"), ("'", "’"), ("'", "\u{2bc}"), ("\"", "“"), ("\"", "”"))
   archive = read("A{straight}B: [x{straight}] in 1952\nA{curled}B: [x{curled}] in 1953")
   expect archive.events.size == 1 and archive.clues[0].source == archive.clues[1].source
+}
+
+test "a mark is kept as it was typed, and changes nothing else about its clue or the next" {
+  statement = each("[x] on 17 October 1952", "[x] on a Sunday", "[x] before [Noël à Québec]")
+  typed = each("(documented)", "(Documented)", "(DOCUMENTED)")
+  plain = read("A: {statement}\nA: {statement}").clues
+  expect read("A: {statement} {typed} \nA: {statement}").clues
+    == [Clue { ..plain[0], statement: "{statement} {typed}", is_documented: true }, plain[1]]
+}
+
+test "the word means nothing in a citation or an event's name" {
+  archive = read("A (documented): [x (documented)] before [y (documented)]")
+  expect archive.events == ["x (documented)", "y (documented)"]
+  expect not archive.clues[0].is_documented
+}
+
+test "two marks make a bad line" {
+  expect complaints("A: [x] {each("in 1952", "before [y]")} (Documented) (documented)")
+    == [(1, LineProblem.two_marks.message)]
+}
+
+test "a mark has to follow a whole clue and a space, and end the line" {
+  statement = each(
+    "(documented)",
+    "[ (documented)",
+    "[x] (documented)",
+    "[x] in 1952(documented)",
+    "[x] before [y](documented)",
+    "[x] in 1952 (documented).",
+    "[x] in 1952 (documented)(documented)",
+    "[x] in 1952 (documented), (documented)",
+    "[x] (documented) in 1952 (documented)",
+    "[x] before (documented) [y]",
+  )
+
+  expect complaints("A: {statement}").size == 1
 }
