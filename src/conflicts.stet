@@ -28,6 +28,18 @@ pub spec fn is_conflict(calendar: Calendar, archive: Archive, members: [ClueId])
   }
 }
 
+// The same, with the given clues taken as true.
+spec fn conflict_given(
+  calendar: Calendar,
+  archive: Archive,
+  given: [ClueId],
+  members: [ClueId],
+) -> Bool {
+  not can_agree(calendar, archive, given + members) and every left_out in members {
+    can_agree(calendar, archive, given + members.filter(id => id != left_out))
+  }
+}
+
 // Leaves out the clues on which a version has been shown to contradict itself.
 pub spec fn credible(version: [ClueId], conflicts: [List<ClueId>]) -> [ClueId] {
   version.filter(
@@ -103,6 +115,16 @@ type Search {
     any version in @versions { version == testimony(@archive, source) }
   }
 
+fn Search.new(calendar: Calendar, archive: Archive, take order: List<ClueId>) -> Search {
+  Search {
+    calendar,
+    archive,
+    order,
+    is_disputed: List.filled(archive.clues.size, false),
+    guess: Guess(calendar, archive),
+  }
+}
+
 fn Search.marks(self, chosen: [ClueId]) -> List<Bool> {
   claim result.size == @order.size and are_among(chosen, @order)
   claim every id in @order { result[id] == chosen.has(id) }
@@ -132,21 +154,22 @@ fn Search.is_consistent(edit self, chosen: [ClueId]) -> Bool {
   true
 }
 
-// Finds the conflict that ends soonest among some inconsistent clues. Each round finds the shortest
-// run of them that's inconsistent with the members so far, whose last clue has to be a member too.
-fn Search.first_conflict(edit self, suspects: [ClueId]) -> List<ClueId> {
-  proved require not can_agree(@calendar, @archive, suspects)
-  claim is_conflict(@calendar, @archive, result) and are_among(result, suspects)
+// Finds the conflict that ends soonest among the suspects, with the given clues taken as true. Each
+// round finds the shortest run of them that's inconsistent with the members so far, whose last clue
+// has to be a member too.
+fn Search.first_conflict(edit self, given: [ClueId], suspects: [ClueId]) -> List<ClueId> {
+  proved require not can_agree(@calendar, @archive, given + suspects)
+  claim conflict_given(@calendar, @archive, given, result) and are_among(result, suspects)
 
   var members = List<ClueId>(), inconsistent_run = suspects.size
-  while @is_consistent(members) {
+  while @is_consistent(given + copy members) {
     decreases inconsistent_run
-    invariant not can_agree(@calendar, @archive, members + suspects[..inconsistent_run])
+    invariant not can_agree(@calendar, @archive, given + members + suspects[..inconsistent_run])
     invariant every left_out in members {
       can_agree(
         @calendar,
         @archive,
-        members.filter(id => id != left_out) + suspects[..inconsistent_run],
+        given + members.filter(id => id != left_out) + suspects[..inconsistent_run],
       )
     }
 
@@ -154,11 +177,11 @@ fn Search.first_conflict(edit self, suspects: [ClueId]) -> List<ClueId> {
     var consistent_run = 0
     while consistent_run + 1 < inconsistent_run {
       invariant 0 <= consistent_run < inconsistent_run <= suspects.size
-      invariant can_agree(@calendar, @archive, members + suspects[..consistent_run])
-      invariant not can_agree(@calendar, @archive, members + suspects[..inconsistent_run])
+      invariant can_agree(@calendar, @archive, given + members + suspects[..consistent_run])
+      invariant not can_agree(@calendar, @archive, given + members + suspects[..inconsistent_run])
 
       middle = (consistent_run + inconsistent_run) / 2
-      if @is_consistent(copy members + suspects[..middle]) {
+      if @is_consistent(given + copy members + suspects[..middle]) {
         consistent_run = middle
       } else {
         inconsistent_run = middle
@@ -173,17 +196,17 @@ fn Search.first_conflict(edit self, suspects: [ClueId]) -> List<ClueId> {
     // the run has only shrunk.
     spec rest = suspects[..inconsistent_run]
     prove every left_out in members {
-      can_agree(@calendar, @archive, members.filter(id => id != left_out) + rest)
+      can_agree(@calendar, @archive, given + members.filter(id => id != left_out) + rest)
     } by {
-      fewer = members.filter(id => id != left_out) + rest
+      fewer = given + members.filter(id => id != left_out) + rest
       if left_out == suspects[inconsistent_run] {
-        fewer_still_agree(@calendar, @archive, fewer, earlier + rest)
+        fewer_still_agree(@calendar, @archive, fewer, given + earlier + rest)
       } else {
         fewer_still_agree(
           @calendar,
           @archive,
           fewer,
-          earlier.filter(id => id != left_out) + last_run,
+          given + earlier.filter(id => id != left_out) + last_run,
         )
       }
     }
@@ -283,7 +306,7 @@ fn Search.make_room_for(edit self, version: [ClueId]) {
       return
     }
 
-    conflict = @first_conflict(suspects)
+    conflict = @first_conflict([], suspects)
     spec earlier = @conflicts
     @set_aside(conflict)
     proof less_is_credible(version, earlier, @conflicts)
@@ -312,6 +335,35 @@ fn Search.make_room_for(edit self, version: [ClueId]) {
   }
 }
 
+// Makes room for every version, including those that come to light on the way.
+fn Search.try_versions(edit self) {
+  claim @follows(old self)
+  claim every version in @versions { has_room(@calendar, @archive, @conflicts, version) }
+
+  var tried = 0
+  spec var doubtful = @versions.size  // Versions after the first so many are consistent.
+  while tried < @versions.size {
+    decreases (@undisputed_count(), max(doubtful - tried, 0), @versions.size - tried)
+    invariant @agree_from(doubtful)
+    invariant 0 <= tried <= @versions.size and @follows(old self)
+    invariant every at in 0..tried { has_room(@calendar, @archive, @conflicts, @versions[at]) }
+
+    spec earlier = self
+    @make_room_for(@versions[tried])
+    prove every at in 0..tried { has_room(@calendar, @archive, @conflicts, @versions[at]) } by {
+      room_stays(@calendar, @archive, earlier.conflicts, @conflicts, @versions[at])
+    }
+
+    spec doubtful = if @undisputed_count() < earlier.undisputed_count() {
+      @versions.size
+    } else {
+      doubtful
+    }
+
+    tried += 1
+  }
+}
+
 // Where conflicts overlap, this order decides which of them are found. So it goes by what a clue
 // says, and names only break ties. Clues about one event come first, which makes the search
 // quicker.
@@ -330,40 +382,8 @@ pub fn find_conflicts(calendar: Calendar, archive: Archive) -> Findings {
 
   ids = List.filled_by(archive.clues.size, id => ClueId(id))
   order = in_search_order(archive, ids)
-  var search = Search {
-    calendar,
-    archive,
-    order,
-    is_disputed: List.filled(ids.size, false),
-    guess: Guess(calendar, archive),
-  }
-
-  var tried = 0
-  spec var doubtful = search.versions.size  // Versions after the first so many are consistent.
-  while tried < search.versions.size {
-    decreases (search.undisputed_count(), max(doubtful - tried, 0), search.versions.size - tried)
-    invariant search.agree_from(doubtful)
-    invariant 0 <= tried <= search.versions.size and search.versions.has([])
-    invariant every at in 0..tried {
-      has_room(calendar, archive, search.conflicts, search.versions[at])
-    }
-
-    spec earlier = search
-    search.make_room_for(search.versions[tried])
-    prove every at in 0..tried {
-      has_room(calendar, archive, search.conflicts, search.versions[at])
-    } by {
-      room_stays(calendar, archive, earlier.conflicts, search.conflicts, search.versions[at])
-    }
-
-    spec doubtful = if search.undisputed_count() < earlier.undisputed_count() {
-      search.versions.size
-    } else {
-      doubtful
-    }
-
-    tried += 1
-  }
+  var search = Search(calendar, archive, order)
+  search.try_versions()
 
   spec finished = search
   findings = Findings {

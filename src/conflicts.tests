@@ -155,3 +155,12 @@ test "how a clue is typed never changes when it's tried" (lines: Lines, seed: u8
   ids = List.filled_by(twice.size, id => ClueId(id))
   expect in_search_order(archive, ids) == in_search_order(archive_of(calendar, twice), ids)
 }
+
+test "clues that are taken as true are never members of a conflict" {
+  calendar = sample_calendar()
+  archive = read_archive(calendar, "Ann: [a] in 1952\nBob: [a] in 1953\nCy: [a] in May 1952")
+  var search = Search(calendar, archive, [0, 1, 2])
+  expect search.first_conflict([], [0, 1, 2]) == [1, 0]
+  expect search.first_conflict([2], [0, 1]) == [1]
+  expect search.first_conflict([0, 1], [2]) == []
+}
