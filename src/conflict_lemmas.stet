@@ -4,50 +4,50 @@ part of conflicts
 proof fn order_is_ignored(
   calendar: Calendar,
   archive: Archive,
+  given: [ClueId],
   conflict: [ClueId],
   reordered: [ClueId],
 ) {
-  require is_conflict(calendar, archive, conflict)
+  require conflict_given(calendar, archive, given, conflict)
   require are_among(conflict, reordered) and are_among(reordered, conflict)
-  claim is_conflict(calendar, archive, reordered)
+  claim conflict_given(calendar, archive, given, reordered)
 
   prove every left_out in reordered {
-    can_agree(calendar, archive, reordered.filter(id => id != left_out))
+    can_agree(calendar, archive, given + reordered.filter(id => id != left_out))
   } by {
     fewer_still_agree(
       calendar,
       archive,
-      reordered.filter(id => id != left_out),
-      conflict.filter(id => id != left_out),
+      given + reordered.filter(id => id != left_out),
+      given + conflict.filter(id => id != left_out),
     )
   }
 }
 
-proof fn conflict_has_a_clue(calendar: Calendar, archive: Archive, conflict: [ClueId]) {
-  require is_conflict(calendar, archive, conflict)
-  claim conflict.size > 0
-
-  prove conflict.size > 0 or satisfy(calendar, archive, archive.events.map(_ => Day(0)), conflict)
-}
-
-spec fn outside(archive: Archive, conflicts: [List<ClueId>]) -> [ClueId] {
-  claim every id: ClueId {
-    result.has(id)
-      == (id < archive.clues.size and every conflict in conflicts { not conflict.has(id) })
-  }
-
-  all_clues(archive).filter(id => conflicts.all(conflict => not conflict.has(id)))
-}
-
-// With these conflicts set aside, the other clues agree with all that's credible in the version.
-spec fn has_room(
+proof fn conflict_has_a_clue(
   calendar: Calendar,
   archive: Archive,
-  conflicts: [List<ClueId>],
-  version: [ClueId],
-) -> Bool {
+  given: [ClueId],
+  conflict: [ClueId],
+) {
+  require can_agree(calendar, archive, given) and conflict_given(calendar, archive, given, conflict)
+  claim conflict.size > 0
+}
+
+// The conflict has just these recollections, and perhaps some standing clues.
+spec fn completes(conflict: [ClueId], recollections: [ClueId], standing: [ClueId]) -> Bool {
+  are_among(recollections, conflict)
+    and every id in conflict { recollections.has(id) or standing.has(id) }
+}
+
+// What stands, and the clues being weighed that are undisputed or are credible in the version.
+spec fn Search.believed_with(self, version: [ClueId]) -> [ClueId] {
+  @standing + @order.filter(id => not @is_disputed[id] or credible(version, @conflicts).has(id))
+}
+
+spec fn Search.has_room(self, version: [ClueId]) -> Bool {
   opaque
-  can_agree(calendar, archive, outside(archive, conflicts) + credible(version, conflicts))
+  can_agree(@calendar, @archive, @believed_with(version))
 }
 
 proof fn less_is_credible(version: [ClueId], fewer: [List<ClueId>], more: [List<ClueId>]) {
@@ -56,22 +56,17 @@ proof fn less_is_credible(version: [ClueId], fewer: [List<ClueId>], more: [List<
 }
 
 // Setting more conflicts aside never takes room away.
-proof fn room_stays(
-  calendar: Calendar,
-  archive: Archive,
-  fewer: [List<ClueId>],
-  more: [List<ClueId>],
-  version: [ClueId],
-) {
-  require every conflict in fewer { more.has(conflict) }
-  require has_room(calendar, archive, fewer, version)
-  claim has_room(calendar, archive, more, version)
+proof fn room_stays(earlier: Search, later: Search, version: [ClueId]) {
+  require later.follows(earlier) and earlier.has_room(version)
+  require identical(later.calendar, earlier.calendar) and identical(later.archive, earlier.archive)
+  require later.order == earlier.order and later.standing == earlier.standing
+  claim later.has_room(version)
 
   fewer_still_agree(
-    calendar,
-    archive,
-    outside(archive, more) + credible(version, more),
-    outside(archive, fewer) + credible(version, fewer),
+    later.calendar,
+    later.archive,
+    later.believed_with(version),
+    earlier.believed_with(version),
   )
 }
 
@@ -85,9 +80,11 @@ spec fn Search.undisputed_count(self) -> Int {
   @is_disputed.count(is_set_aside => not is_set_aside)
 }
 
-// The versions from this position on are all consistent.
+// The versions from this position on all agree with what stands.
 spec fn Search.agree_from(self, start: Int) -> Bool {
-  every at, version in @versions { at < start or can_agree(@calendar, @archive, version) }
+  every at, version in @versions {
+    at < start or can_agree(@calendar, @archive, @standing + version)
+  }
 }
 
 // Unless it sets another clue aside, the search only adds versions that are consistent.
@@ -96,13 +93,27 @@ spec fn Search.gains_on(self, earlier: Search) -> Bool {
     or (@is_disputed == earlier.is_disputed and @agree_from(earlier.versions.size))
 }
 
-// Every version has been tried, and these are the findings.
+// Every version has been tried.
+spec fn Search.is_finished(self) -> Bool {
+  @versions.has([]) and every version in @versions { @has_room(version) }
+}
+
+// Every recollection has been weighed, and these are the findings.
 spec fn Search.ends_in(self, findings: Findings) -> Bool {
-  @versions.has([])
-    and findings.account_for(@archive)
-    and (every version in @versions { has_room(@calendar, @archive, @conflicts, version) })
-    and (every conflict in @conflicts { findings.conflicts.has(conflict) })
-    and (every conflict in findings.conflicts { @conflicts.has(conflict) })
+  @is_finished()
+    and (every id: ClueId {
+      @order.has(id) == (id < @archive.clues.size and not @standing.has(id))
+    })
+    and (every id: ClueId { findings.standing.has(id) == @standing.has(id) })
+    and (every id: ClueId {
+      findings.undisputed.has(id) == (id < @archive.clues.size and not @is_disputed[id])
+    })
+    and (every found in @conflicts {
+      any shown in findings.conflicts { completes(shown, found, @standing) }
+    })
+    and (every shown in findings.conflicts {
+      any found in @conflicts { completes(shown, found, @standing) }
+    })
 }
 
 proof fn version_has_room(search: Search, findings: Findings, version: [ClueId]) {
@@ -110,22 +121,10 @@ proof fn version_has_room(search: Search, findings: Findings, version: [ClueId])
   claim can_agree(
     search.calendar,
     search.archive,
-    findings.undisputed + credible(version, findings.conflicts),
+    findings.undisputed + credible(version, search.conflicts),
   )
-  claim if can_agree(search.calendar, search.archive, version) {
+  claim if can_agree(search.calendar, search.archive, search.standing + version) {
     can_agree(search.calendar, search.archive, findings.undisputed + version)
-  }
-
-  Search { calendar, archive, .. } = search
-  Findings { conflicts, undisputed } = findings
-  room_stays(calendar, archive, search.conflicts, conflicts, version)
-  agreed = outside(archive, conflicts) + credible(version, conflicts)
-  fewer_still_agree(calendar, archive, undisputed + credible(version, conflicts), agreed)
-  if can_agree(calendar, archive, version) {
-    // It can't hold a whole conflict, so all of it is credible.
-    prove every conflict in conflicts { not are_among(conflict, version) }
-
-    fewer_still_agree(calendar, archive, undisputed + version, agreed)
   }
 }
 
@@ -136,7 +135,7 @@ proof fn no_conflict_is_missed(search: Search, findings: Findings) {
     == can_agree(search.calendar, search.archive, all_clues(search.archive))
 
   Search { calendar, archive, .. } = search
-  Findings { conflicts, undisputed } = findings
+  Findings { conflicts, undisputed, .. } = findings
   version_has_room(search, findings, [])
   if not conflicts.is_empty() {
     fewer_still_agree(calendar, archive, conflicts[0], all_clues(archive))
@@ -149,11 +148,12 @@ proof fn each_side_has_room(search: Search, findings: Findings) {
 
   prove every conflict in findings.conflicts {
     every left_out in conflict {
-      can_agree(
-        search.calendar,
-        search.archive,
-        findings.undisputed + conflict.filter(id => id != left_out),
-      )
+      findings.standing.has(left_out)
+        or can_agree(
+          search.calendar,
+          search.archive,
+          findings.undisputed + conflict.filter(id => id != left_out),
+        )
     }
   } by {
     version_has_room(search, findings, conflict.filter(id => id != left_out))
@@ -165,7 +165,7 @@ proof fn source_has_room(search: Search, findings: Findings, source: Str) {
   claim findings.allow_source(search.calendar, search.archive, source)
 
   Search { calendar, archive, .. } = search
-  Findings { conflicts, undisputed } = findings
+  Findings { conflicts, undisputed, .. } = findings
   said = testimony(archive, source)
   if search.disputed_sources.has(source) {
     version_has_room(search, findings, said)

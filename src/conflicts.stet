@@ -5,6 +5,10 @@
 // clues that remain, and whatever contradicts it is set aside too. A version is a conflict less any
 // one of its clues, or all that one source says.
 //
+// The search is run twice. The first run weighs just the documented clues, and those that it keeps
+// then *stand*. The second takes those as true, and weighs all the others, which are the
+// *recollections*.
+//
 // Every choice here depends only on which sets of clues are consistent, and on an order that comes
 // from their words. So moving a line changes nothing, and nor does adding a clue that's in no
 // conflict. A search that took its conflicts straight from narrowing's reasons would lose that.
@@ -18,8 +22,13 @@ import ./clues { Archive, ClueId }
 import ./guesses { Guess }
 
 // Each conflict is a set of clues that can't all be true, though they could without any one of
-// them. `undisputed` has every other clue. All are in the order of their lines.
-pub data Findings { conflicts: List<List<ClueId>>, undisputed: List<ClueId> }
+// them. `undisputed` has every other clue, and every standing one. All are in the order of their
+// lines.
+pub data Findings {
+  conflicts: List<List<ClueId>>,
+  undisputed: List<ClueId>,
+  standing: List<ClueId> = [],
+}
 
 // The clues can't all be true, though they could without any one of them.
 pub spec fn is_conflict(calendar: Calendar, archive: Archive, members: [ClueId]) -> Bool {
@@ -47,26 +56,47 @@ pub spec fn credible(version: [ClueId], conflicts: [List<ClueId>]) -> [ClueId] {
   )
 }
 
-// A clue is set aside just when it's in a conflict that's shown.
+// A clue is set aside just when it's a recollection in a conflict that's shown.
 pub spec fn Findings.account_for(self, archive: Archive) -> Bool {
   every id: ClueId {
     @undisputed.has(id)
-      == (id < archive.clues.size and every conflict in @conflicts { not conflict.has(id) })
+      == (id < archive.clues.size
+        and (@standing.has(id) or every conflict in @conflicts { not conflict.has(id) }))
   }
 }
 
-// Any one clue of a conflict could be the mistaken one.
-pub spec fn Findings.allow_each_side(self, calendar: Calendar, archive: Archive) -> Bool {
-  every conflict in @conflicts {
-    every left_out in conflict {
-      can_agree(calendar, archive, @undisputed + conflict.filter(id => id != left_out))
+spec fn is_documented(archive: Archive, id: ClueId) -> Bool {
+  id < archive.clues.size and archive.clues[id].is_documented
+}
+
+// The conflict is between documents alone, and none of them has won.
+spec fn is_quarrel(archive: Archive, standing: [ClueId], conflict: [ClueId]) -> Bool {
+  every id in conflict { is_documented(archive, id) and not standing.has(id) }
+}
+
+// A clue stands just when it's documented and in no quarrel. So no memory is enough to unseat one.
+spec fn stand(archive: Archive, standing: [ClueId], conflicts: [List<ClueId>]) -> Bool {
+  (every id in standing { is_documented(archive, id) }) and every id: ClueId {
+    if is_documented(archive, id) and not standing.has(id) {
+      any conflict in conflicts { conflict.has(id) and is_quarrel(archive, standing, conflict) }
     }
   }
 }
 
-// The source could be right about everything, or if it contradicts itself, about its other points.
+// Any one recollection of a conflict could be the mistaken one.
+pub spec fn Findings.allow_each_side(self, calendar: Calendar, archive: Archive) -> Bool {
+  every conflict in @conflicts {
+    every left_out in conflict {
+      @standing.has(left_out)
+        or can_agree(calendar, archive, @undisputed + conflict.filter(id => id != left_out))
+    }
+  }
+}
+
+// The source could be right about everything, or if it contradicts itself or what stands, about its
+// other points.
 pub spec fn Findings.allow_source(self, calendar: Calendar, archive: Archive, source: Str) -> Bool {
-  said = testimony(archive, source)
+  said = @standing + testimony(archive, source)
   can_agree(calendar, archive, @undisputed + credible(said, @conflicts))
     and if can_agree(calendar, archive, said) { can_agree(calendar, archive, @undisputed + said) }
 }
@@ -75,10 +105,11 @@ pub spec fn Findings.are_fair(self, calendar: Calendar, archive: Archive) -> Boo
   // A conflict is real, and has no needless clue.
   (every conflict in @conflicts { is_conflict(calendar, archive, conflict) })
     and @account_for(archive)
+    and stand(archive, @standing, @conflicts)
     // The clues that are kept agree, and there's a conflict just when the clues can't all be true.
     and can_agree(calendar, archive, @undisputed)
     and @conflicts.is_empty() == can_agree(calendar, archive, all_clues(archive))
-    // Nobody is found to be wrong.
+    // Nobody is found to be wrong, unless by what stands.
     and @allow_each_side(calendar, archive)
     and every clue in archive.clues { @allow_source(calendar, archive, clue.source) }
 }
@@ -86,23 +117,27 @@ pub spec fn Findings.are_fair(self, calendar: Calendar, archive: Archive) -> Boo
 type Search {
   calendar: read Calendar,
   archive: read Archive,
-  order: List<ClueId>,
+  order: List<ClueId>,  // the clues that are being weighed
+  standing: List<ClueId> = [],
   is_disputed: List<Bool>,
   guess: Guess,
-  conflicts: List<List<ClueId>> = [],
+  conflicts: List<List<ClueId>> = [],   // without their standing clues
   versions: List<List<ClueId>> = [[]],  // The first assumes nothing.
   disputed_sources: Set<Text> = Set(),
 
   // Sets of clues that are known to be inconsistent. Some take long to find so a second time.
   contradictions: List<List<ClueId>> = [],
 }
-  claim @is_disputed.size == @archive.clues.size and @order.size == @archive.clues.size
-  claim every id: ClueId { @order.has(id) == (id < @archive.clues.size) }
+  claim @is_disputed.size == @archive.clues.size
+  claim every id in @order { id < @archive.clues.size and not @standing.has(id) }
+  claim can_agree(@calendar, @archive, @standing)
   claim identical(@guess.calendar, @calendar) and identical(@guess.archive, @archive)
   claim every known in @contradictions { not can_agree(@calendar, @archive, known) }
-  claim every conflict in @conflicts { is_conflict(@calendar, @archive, conflict) }
-  claim every id in @order {
-    @is_disputed[id] == any conflict in @conflicts { conflict.has(id) }
+  claim every conflict in @conflicts {
+    conflict_given(@calendar, @archive, @standing, conflict) and are_among(conflict, @order)
+  }
+  claim every id, is_set_aside in @is_disputed {
+    is_set_aside == any conflict in @conflicts { conflict.has(id) }
   }
   claim every conflict in @conflicts {
     every left_out in conflict {
@@ -116,6 +151,8 @@ type Search {
   }
 
 fn Search.new(calendar: Calendar, archive: Archive, take order: List<ClueId>) -> Search {
+  proved require every id in order { id < archive.clues.size }
+
   Search {
     calendar,
     archive,
@@ -126,10 +163,10 @@ fn Search.new(calendar: Calendar, archive: Archive, take order: List<ClueId>) ->
 }
 
 fn Search.marks(self, chosen: [ClueId]) -> List<Bool> {
-  claim result.size == @order.size and are_among(chosen, @order)
-  claim every id in @order { result[id] == chosen.has(id) }
+  claim result.size == @archive.clues.size and every id in chosen { id < result.size }
+  claim every id, is_marked in result { is_marked == chosen.has(id) }
 
-  var is_chosen = List.filled(@order.size, false)
+  var is_chosen = List.filled(@archive.clues.size, false)
   for id in chosen { is_chosen[id] = true }
   is_chosen
 }
@@ -224,7 +261,8 @@ fn clues_from(archive: Archive, source: Str) -> List<ClueId> {
 }
 
 fn Search.set_aside(edit self, conflict: [ClueId]) {
-  proved require is_conflict(@calendar, @archive, conflict)
+  proved require conflict_given(@calendar, @archive, @standing, conflict)
+  proved require are_among(conflict, @order)
   claim @follows(old self) and @conflicts.has(conflict.sorted())
   claim @gains_on(old self)
   claim @undisputed_count() < (old self).undisputed_count()
@@ -239,13 +277,13 @@ fn Search.set_aside(edit self, conflict: [ClueId]) {
   }
 
   prove every id: ClueId { in_line_order.has(id) == conflict.has(id) }
-  proof order_is_ignored(@calendar, @archive, conflict, in_line_order)
+  proof order_is_ignored(@calendar, @archive, @standing, conflict, in_line_order)
   @conflicts.push(in_line_order)
 
   for done, id in conflict {
     invariant @is_disputed.size == old @is_disputed.size
-    invariant every other in @order {
-      @is_disputed[other] == ((old @is_disputed)[other] or conflict[..done].has(other))
+    invariant every other, is_set_aside in @is_disputed {
+      is_set_aside == ((old @is_disputed)[other] or conflict[..done].has(other))
     }
 
     invariant (old @versions).is_prefix_of(@versions)
@@ -253,7 +291,7 @@ fn Search.set_aside(edit self, conflict: [ClueId]) {
       or (@is_disputed == old @is_disputed
         and (every member in conflict[..done] { (old @is_disputed).get(member) == true })
         and every at, version in @versions {
-          at < old @versions.size or can_agree(@calendar, @archive, version)
+          at < old @versions.size or can_agree(@calendar, @archive, @standing + version)
         })
 
     invariant every version in old @versions { @versions.has(version) }
@@ -275,11 +313,11 @@ fn Search.set_aside(edit self, conflict: [ClueId]) {
 // brought back, so the room stays.
 fn Search.make_room_for(edit self, version: [ClueId]) {
   claim @follows(old self)
-  claim has_room(@calendar, @archive, @conflicts, version)
+  claim @has_room(version)
   claim @gains_on(old self)
   claim @undisputed_count() < (old self).undisputed_count()
     or @versions.size == old @versions.size
-    or not can_agree(@calendar, @archive, version)
+    or not can_agree(@calendar, @archive, @standing + version)
 
   var is_assumed = @marks(version)
   loop {
@@ -287,8 +325,8 @@ fn Search.make_room_for(edit self, version: [ClueId]) {
     invariant @gains_on(old self)
     invariant @undisputed_count() < (old self).undisputed_count()
       or @versions.size == old @versions.size
-      or not can_agree(@calendar, @archive, version)
-    invariant @follows(old self) and is_assumed.size == @order.size
+      or not can_agree(@calendar, @archive, @standing + version)
+    invariant @follows(old self) and is_assumed.size == @archive.clues.size
     invariant every id in @order {
       if is_assumed[id] { version.has(id) }
     }
@@ -296,26 +334,21 @@ fn Search.make_room_for(edit self, version: [ClueId]) {
     invariant every id in credible(version, @conflicts) { is_assumed[id] }
 
     suspects = @order.filter(id => is_assumed[id] or not @is_disputed[id])
-    if @is_consistent(suspects) {
-      proof fewer_still_agree(
-        @calendar,
-        @archive,
-        outside(@archive, @conflicts) + credible(version, @conflicts),
-        suspects,
-      )
+    if @is_consistent(copy @standing + suspects[..]) {
+      proof fewer_still_agree(@calendar, @archive, @believed_with(version), @standing + suspects)
       return
     }
 
-    conflict = @first_conflict([], suspects)
+    conflict = @first_conflict(copy @standing, suspects)
     spec earlier = @conflicts
     @set_aside(conflict)
     proof less_is_credible(version, earlier, @conflicts)
     prove every id in credible(version, @conflicts) { is_assumed[id] }
 
-    // A source that contradicts itself can only be believed on its other points.
+    // A source that contradicts itself or what stands can only be believed on its other points.
     if conflict.all(id => is_assumed[id]) {
-      proof fewer_still_agree(@calendar, @archive, conflict, version)
-      proof conflict_has_a_clue(@calendar, @archive, conflict)
+      proof fewer_still_agree(@calendar, @archive, @standing + conflict, @standing + version)
+      proof conflict_has_a_clue(@calendar, @archive, @standing, conflict)
       spec was_assumed = is_assumed
       prove are_among(conflict.sorted(), version)
       prove every id in conflict { conflict.sorted().has(id) }
@@ -338,7 +371,7 @@ fn Search.make_room_for(edit self, version: [ClueId]) {
 // Makes room for every version, including those that come to light on the way.
 fn Search.try_versions(edit self) {
   claim @follows(old self)
-  claim every version in @versions { has_room(@calendar, @archive, @conflicts, version) }
+  claim every version in @versions { @has_room(version) }
 
   var tried = 0
   spec var doubtful = @versions.size  // Versions after the first so many are consistent.
@@ -346,12 +379,12 @@ fn Search.try_versions(edit self) {
     decreases (@undisputed_count(), max(doubtful - tried, 0), @versions.size - tried)
     invariant @agree_from(doubtful)
     invariant 0 <= tried <= @versions.size and @follows(old self)
-    invariant every at in 0..tried { has_room(@calendar, @archive, @conflicts, @versions[at]) }
+    invariant every at in 0..tried { @has_room(@versions[at]) }
 
     spec earlier = self
     @make_room_for(@versions[tried])
-    prove every at in 0..tried { has_room(@calendar, @archive, @conflicts, @versions[at]) } by {
-      room_stays(@calendar, @archive, earlier.conflicts, @conflicts, @versions[at])
+    prove every at in 0..tried { @has_room(@versions[at]) } by {
+      room_stays(earlier, self, @versions[at])
     }
 
     spec doubtful = if @undisputed_count() < earlier.undisputed_count() {
@@ -364,6 +397,32 @@ fn Search.try_versions(edit self) {
   }
 }
 
+// Lets the clues that have been weighed and kept stand, and takes up all the others.
+fn Search.let_stand(edit self, everything: [ClueId]) {
+  proved require @is_finished() and every id in everything { id < @archive.clues.size }
+  proved require are_among(@order, everything)
+  claim every id: ClueId {
+    @standing.has(id) == ((old @order).has(id) and not @is_disputed[id])
+  }
+
+  claim every id: ClueId {
+    @order.has(id) == (everything.has(id) and not @standing.has(id))
+  }
+
+  kept = @order.filter(id => not @is_disputed[id])
+  is_kept = @marks(kept)
+  @standing = kept
+  @order = everything.filter(id => not is_kept[id])
+}
+
+// Adds the standing clues that it takes to show that these recollections conflict.
+fn Search.with_documents(edit self, recollections: [ClueId]) -> List<ClueId> {
+  proved require conflict_given(@calendar, @archive, @standing, recollections)
+  claim is_conflict(@calendar, @archive, result) and completes(result, recollections, @standing)
+
+  (recollections + @first_conflict(recollections, @standing)).sorted()
+}
+
 // Where conflicts overlap, this order decides which of them are found. So it goes by what a clue
 // says, and names only break ties. Clues about one event come first, which makes the search
 // quicker.
@@ -372,7 +431,7 @@ fn in_search_order(archive: Archive, ids: [ClueId]) -> List<ClueId> {
     clue = archive.clues[id]
     event = archive.event_keys[clue.event][..]
     other = if clue.other is some(related) { archive.event_keys[related][..] } else { "" }
-    (clue.other is not none, clue.phrase[..], event, other, clue.source[..])
+    (clue.other is not none, clue.phrase[..], event, other, clue.source[..], clue.is_documented)
   })
 }
 
@@ -382,13 +441,19 @@ pub fn find_conflicts(calendar: Calendar, archive: Archive) -> Findings {
 
   ids = List.filled_by(archive.clues.size, id => ClueId(id))
   order = in_search_order(archive, ids)
-  var search = Search(calendar, archive, order)
+  var search = Search(calendar, archive, order.filter(id => archive.clues[id].is_documented))
   search.try_versions()
+  search.let_stand(order)
+  search.try_versions()
+
+  var conflicts = List<List<ClueId>>()
+  for found in copy search.conflicts { conflicts.push(search.with_documents(found)) }
 
   spec finished = search
   findings = Findings {
-    conflicts: search.conflicts.sorted(),
+    conflicts: conflicts.sorted(),
     undisputed: ids.filter(id => not search.is_disputed[id]),
+    standing: search.standing.sorted(),
   }
 
   proof no_conflict_is_missed(finished, findings)

@@ -1,6 +1,9 @@
 import random
 import ./clues { read_archive }
-import ./samples { Line, Lines, archive_of, lines_with_different_phrases, sample_calendar }
+import ./samples {
+  Line, Lines, MarkedLine, MarkedLines, archive_of, lines_with_different_phrases, marked_archive,
+  sample_calendar,
+}
 
 fn findings_in(lines: [Str]) -> Findings {
   calendar = sample_calendar()
@@ -47,7 +50,7 @@ fn agree(calendar: Calendar, archive: Archive, chosen: [ClueId]) -> Bool {
 test "conflicts are real and minimal, and every other clue is kept" (lines: Lines) {
   calendar = sample_calendar()
   archive = archive_of(calendar, lines)
-  Findings { conflicts, undisputed } = find_conflicts(calendar, archive)
+  Findings { conflicts, undisputed, .. } = find_conflicts(calendar, archive)
   for conflict in conflicts {
     expect not agree(calendar, archive, conflict)
     for left_out in conflict {
@@ -64,7 +67,7 @@ test "conflicts are real and minimal, and every other clue is kept" (lines: Line
 test "there's room for every clue, every narrator and every side of a conflict" (lines: Lines) {
   calendar = sample_calendar()
   archive = archive_of(calendar, lines)
-  Findings { conflicts, undisputed } = find_conflicts(calendar, archive)
+  Findings { conflicts, undisputed, .. } = find_conflicts(calendar, archive)
   ids = List.filled_by(lines.size, id => ClueId(id))
   for id, line in lines {
     expect agree(calendar, archive, undisputed + [id])
@@ -163,4 +166,70 @@ test "clues that are taken as true are never members of a conflict" {
   expect search.first_conflict([], [0, 1, 2]) == [1, 0]
   expect search.first_conflict([2], [0, 1]) == [1]
   expect search.first_conflict([0, 1], [2]) == []
+}
+
+test "a memory that a document rules out takes no other memory with it" {
+  expect findings_in([
+    "Star: [a] on 17 October 1952 (documented)",
+    "Ann: [a] in 1953",
+    "Bob: [a] in 1952",
+    "Star: [a] in May",
+  ]) == Findings { conflicts: [[0, 1], [0, 3]], undisputed: [0, 2], standing: [0] }
+}
+
+test "a document settles nothing between memories that it allows" {
+  expect findings_in(["Star: [a] in 1952 (documented)", "Ann: [a] in May", "Bob: [a] in June"])
+    == Findings { conflicts: [[1, 2]], undisputed: [0], standing: [0] }
+}
+
+test "no memory settles a quarrel between documents" {
+  expect findings_in([
+    "Star: [a] in 1952 (documented)",
+    "Globe: [a] in 1953 (documented)",
+    "Ann: [a] in 1953",
+    "Bob: [a] in 1953",
+  ]) == Findings { conflicts: [[0, 1], [0, 2], [0, 3]], undisputed: [] }
+}
+
+test "a memory that two documents rule out is in one conflict" {
+  expect findings_in([
+    "Star: [a] in May 1952 (documented)",
+    "Globe: [a] in 1952 (documented)",
+    "Ann: [a] in 1953",
+  ]) == Findings { conflicts: [[1, 2]], undisputed: [0, 1], standing: [0, 1] }
+}
+
+test "documents are weighed as if they were the whole file" (lines: MarkedLines) {
+  calendar = sample_calendar()
+  findings = find_conflicts(calendar, marked_archive(calendar, lines))
+  documents = List.filled_by(lines.size, id => ClueId(id)).filter(id => lines[id].is_documented)
+  alone = find_conflicts(calendar, archive_of(calendar, documents.map(id => lines[id].line)))
+  expect findings.standing == alone.undisputed.map(at => documents[at])
+  for quarrel in alone.conflicts {
+    expect findings.conflicts.has(quarrel.map(at => documents[at]))
+  }
+}
+
+fn conflict_texts(calendar: Calendar, lines: [MarkedLine]) -> List<List<Text>> {
+  findings = find_conflicts(calendar, marked_archive(calendar, lines))
+  findings.conflicts.map(conflict => conflict.map(id => lines[id].text()).sorted()).sorted()
+}
+
+test "moving a line changes no conflict, nor the documents in it" (lines: MarkedLines, seed: u8) {
+  calendar = sample_calendar()
+  twins = lines
+    + lines.first_items(3).map(line => MarkedLine { ..line, is_documented: not line.is_documented })
+  var shuffled = copy twins, rng = random.new(seed)
+  rng.shuffle(edit shuffled)
+  expect conflict_texts(calendar, shuffled) == conflict_texts(calendar, twins)
+}
+
+test "a clue that's in no conflict changes none" (lines: MarkedLines) {
+  calendar = sample_calendar()
+  conflicts = find_conflicts(calendar, marked_archive(calendar, lines)).conflicts
+  expected = conflict_texts(calendar, lines)
+  for id in 0..lines.size {
+    if conflicts.any(conflict => conflict.has(id)) { continue }
+    expect conflict_texts(calendar, lines[..id] + lines[id + 1..]) == expected
+  }
 }

@@ -49,6 +49,17 @@ pub fn archive_of(calendar: Calendar, lines: [Line]) -> Archive {
   read_archive(calendar, lines.map(line => line.text()).join("\n"))
 }
 
+pub data MarkedLine { line: Line, is_documented: Bool }
+pub type MarkedLines = List<MarkedLine> where it.size <= 12
+
+pub fn MarkedLine.text(self) -> Text {
+  if @is_documented { "{@line.text()} (documented)" } else { @line.text() }
+}
+
+pub fn marked_archive(calendar: Calendar, lines: [MarkedLine]) -> Archive {
+  read_archive(calendar, lines.map(line => line.text()).join("\n"))
+}
+
 // Uses about half of the phrases, once each, so that conflicts nearly always overlap.
 pub fn lines_with_different_phrases(edit rng: random.Rng) -> List<Line> {
   sayings = Dating.all.map(dating => Saying.dates(dating))

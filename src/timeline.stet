@@ -1,4 +1,4 @@
-// Works out each event's range from the clues that nobody disputes.
+// Works out each event's range from the clues that aren't set aside.
 part timeline_lemmas
 
 import ./agreement {
@@ -135,18 +135,30 @@ pub fn timeline_of(calendar: Calendar, archive: Archive, findings: Findings) -> 
     are_exact(calendar, archive, all_clues(archive), result)
   }
 
-  // No source is made out to be wrong, unless it contradicts itself.
-  claim every clue in archive.clues {
-    have_room(calendar, archive, testimony(archive, clue.source), result)
+  // No memory takes a range outside what the standing clues alone give.
+  claim if ranges_from(calendar, archive, findings.standing) returns documented {
+    every event, range in result {
+      is_no_wider(:earliest, range.earliest, documented[event].earliest)
+        and is_no_wider(:latest, range.latest, documented[event].latest)
+    }
   }
 
-  // Nor is any one clue, unless it's impossible by itself.
-  claim every id in all_clues(archive) { have_room(calendar, archive, [id], result) }
+  // No source is made out to be wrong, unless it contradicts itself or what stands.
+  claim every clue in archive.clues {
+    have_room(calendar, archive, findings.standing + testimony(archive, clue.source), result)
+  }
+
+  // Nor is any one clue, unless it's impossible by itself or what stands rules it out.
+  claim every id in all_clues(archive) {
+    have_room(calendar, archive, findings.standing + [id], result)
+  }
 
   ranges = ranges_from(calendar, archive, findings.undisputed)
-  prove every id in all_clues(archive) { have_room(calendar, archive, [id], ranges) } by {
+  prove every id in all_clues(archive) {
+    have_room(calendar, archive, findings.standing + [id], ranges)
+  } by {
     clue_has_room(calendar, archive, findings, id)
-    room_carries_over(calendar, archive, findings.undisputed, [id], ranges)
+    room_carries_over(calendar, archive, findings.undisputed, findings.standing + [id], ranges)
   }
 
   prove if can_agree(calendar, archive, all_clues(archive)) {

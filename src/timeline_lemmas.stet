@@ -53,20 +53,22 @@ proof fn room_carries_over(
   claim have_room(calendar, archive, said, ranges)
 }
 
-// A disputed clue is on some side of its conflict, unless it's the whole of it.
+// A disputed clue is on some side of its conflict, unless it's the only recollection there.
 proof fn clue_has_room(calendar: Calendar, archive: Archive, findings: Findings, id: ClueId) {
   require findings.are_fair(calendar, archive) and id < archive.clues.size
-  claim if can_agree(calendar, archive, [id]) {
+  claim if can_agree(calendar, archive, findings.standing + [id]) {
     can_agree(calendar, archive, findings.undisputed + [id])
   }
 
   kept = findings.undisputed
-  if findings.conflicts.first_where(members => members.has(id)) is some(conflict) {
-    if conflict.first_where(member => member != id) is some(other) {
+  if not kept.has(id)
+      and findings.conflicts.first_where(members => members.has(id)) is some(conflict) {
+    if conflict.first_where(member => member != id and not findings.standing.has(member))
+        is some(other) {
       side = conflict.filter(member => member != other)
       fewer_still_agree(calendar, archive, kept + [id], kept + side)
     } else {
-      fewer_still_agree(calendar, archive, conflict, [id])
+      fewer_still_agree(calendar, archive, conflict, findings.standing + [id])
     }
   } else {
     fewer_still_agree(calendar, archive, kept + [id], kept)
