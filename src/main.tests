@@ -4,6 +4,7 @@ import server/scenarios { CommandResult, run_command }
 const mill_town: [u8] = embed "../examples/mill-town.txt"
 const mill_town_report: [u8] = embed "../examples/mill-town.out"
 const slip_examples = embed "../examples/slips/"
+const documented_examples = embed "../examples/documented/"
 
 fn with_tool(scene: fn()) {
   scenarios.run(main, autostart: false, files: [("mill-town.txt", mill_town)], scene)
@@ -26,6 +27,35 @@ test "a large conflict names the lines to check, where that helps" with scenario
   with_tool(() => {
     expect run_command("", input: slip_example("{name}.txt"))
       == CommandResult { exit_code: 1, stdout: slip_example("{name}.out") }
+  })
+}
+
+fn documented_example(file: Str) -> Text {
+  (_, bytes) =
+    documented_examples.first_where(((name, _)) => name == file) else panic("no such example")
+  bytes.utf8_lossy()
+}
+
+test "documented clues stand, unless they quarrel" with scenarios {
+  name = each("consistent", "quarrel", "citation")
+  with_tool(() => {
+    expect run_command("", input: documented_example("{name}.txt")) == CommandResult {
+      exit_code: if name == "consistent" { 0 } else { 1 },
+      stdout: documented_example("{name}.out"),
+    }
+  })
+}
+
+test "a line with two marks prints no timeline" with scenarios {
+  input = """
+    Star (p. 1): [the mill closed] on 17 October 1952 (documented)
+    Register: [Joe was born] in 1920 (documented) (documented)
+    """
+  with_tool(() => {
+    expect run_command("", input: input) == CommandResult {
+      exit_code: 2,
+      stderr: "recollect: line 2: a clue can only be marked (documented) once\n",
+    }
   })
 }
 

@@ -5,7 +5,7 @@ import ./clues { Archive, ClueId }
 import ./conflicts { Findings }
 import ./disputes { Dispute, group_conflicts }
 import ./narrowing { Side }
-import ./timeline { Bound, Range, in_date_order, timeline_of }
+import ./timeline { Bound, Range, in_date_order, ranges_from, timeline_of }
 
 const label_width = 10
 
@@ -74,6 +74,7 @@ pub fn write_report(calendar: Calendar, archive: Archive, findings: Findings) ->
   claim before in_date_order(_, listed) { timeline_of(calendar, archive, findings) returned listed }
 
   ranges = timeline_of(calendar, archive, findings)
+  documented = ranges_from(calendar, archive, findings.standing)
   disputes = group_conflicts(archive.clues.size, findings.conflicts)
   numbers = dispute_numbers(archive, disputes)
   by_event = findings.undisputed.group_by(id => archive.clues[id].event)
@@ -81,6 +82,10 @@ pub fn write_report(calendar: Calendar, archive: Archive, findings: Findings) ->
   var text = "TIMELINE\n"
   for event in in_date_order(archive, ranges) {
     text.add("\n{ranges[event].describe(calendar) else "undated"}: {archive.events[event]}\n")
+    if documented[event].describe(calendar) is some(range) {
+      text.add("    documents alone give {range}\n")
+    }
+
     text.add(evidence(archive, ranges[event], by_event.get(event) else []))
     for number in numbers[event] {
       text.add("    {"disputed".pad_end(label_width)}see conflict {number}\n")

@@ -44,3 +44,13 @@ test "a bound's clues give it alone, or else the calendar is named with them" (l
     }
   }
 }
+
+test "documents that limit neither side of an event give it no row" {
+  calendar = sample_calendar()
+  archive = read_archive(calendar, """
+    Star: [a] in May (documented)
+    Star: [b] after [a] (documented)
+    Ann: [a] in 1952
+    """)
+  expect not write_report(calendar, archive, find_conflicts(calendar, archive)).contains("alone")
+}
