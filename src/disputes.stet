@@ -12,18 +12,34 @@ const columns_per_page = 3
 const indent = "    "
 const divider = "  |  "
 
-// Conflicts that share clues. They're shown together, so that whichever clue the search happened to
-// reuse doesn't look like the odd one out.
-pub data Dispute { clues: List<ClueId>, conflicts: List<List<ClueId>> }
+// Conflicts that share recollections. They're shown together, so that whichever one the search
+// happened to reuse doesn't look like the odd one out.
+pub data Dispute {
+  clues: List<ClueId>,
+  conflicts: List<List<ClueId>>,
+  standing: List<ClueId> = [],  // those of the clues that the timeline keeps
+}
 
-pub fn group_conflicts(clue_count: Size, conflicts: [List<ClueId>]) -> List<Dispute> {
-  edges: List<(Int, Int)> =
-    conflicts.flat_map(conflict => conflict.map(id => (Int(conflict[0]), Int(id))))
+fn first_recollection(conflict: [ClueId], standing: Set<ClueId>) -> ClueId {
+  conflict.first_where(id => not standing.has(id)) else panic("the standing clues conflict")
+}
+
+pub fn group_conflicts(
+  clue_count: Size,
+  conflicts: [List<ClueId>],
+  standing: Set<ClueId> = Set(),
+) -> List<Dispute> {
+  edges: List<(Int, Int)> = conflicts.flat_map(conflict => {
+    recollections = conflict.filter(id => not standing.has(id))
+    recollections.map(id => (Int(recollections[0]), Int(id)))
+  })
+
   links = Graph.from_edges(clue_count, edges) else panic("a conflict's clue is missing")
   groups = links.connected_components()
-  conflicts.group_by(conflict => groups.root_of(conflict[0])).map((_, related) => Dispute {
-    clues: Set.of(related.flat_map(conflict => conflict)).keys().sorted(),
-    conflicts: related,
+  by_group = conflicts.group_by(conflict => groups.root_of(first_recollection(conflict, standing)))
+  by_group.map((_, related) => {
+    clues = Set.of(related.flat_map(conflict => conflict)).keys().sorted()
+    Dispute { clues, conflicts: related, standing: clues.filter(id => standing.has(id)) }
   })
 }
 
@@ -96,6 +112,15 @@ fn explain(calendar: Calendar, archive: Archive, conflict: [ClueId]) -> Text {
   }
 }
 
+fn what_is_kept(archive: Archive, standing: [ClueId]) -> Text {
+  lines = standing.map(id => "{archive.clues[id].line}")
+  match lines {
+    [] => ""
+    [only] => "{indent}Line {only} is documented, so the timeline keeps it.\n"
+    else => "{indent}Lines {listed(lines)} are documented, so the timeline keeps them.\n"
+  }
+}
+
 fn without_accents(name: Str) -> Text {
   Text.from_chars(unicode.nfd(name).chars.filter(c => unicode.category(c) is not :nonspacing_mark))
 }
@@ -110,5 +135,5 @@ pub fn Dispute.describe(self, calendar: Calendar, archive: Archive) -> Text {
   var text = where_to_look(archive, clues_to_check(calendar, archive, @clues))
   for page in columns.chunks(across) { text.add("{side_by_side(page)}\n") }
   for conflict in @conflicts { text.add(explain(calendar, archive, conflict)) }
-  text
+  text + what_is_kept(archive, @standing)
 }

@@ -16,6 +16,13 @@ test "conflicts that share a clue are one dispute" {
   ]
 }
 
+test "sharing a standing clue doesn't make conflicts one dispute" {
+  expect group_conflicts(6, [[0, 3], [0, 4], [1, 4], [2, 3]], Set.of([0, 2, 5])) == [
+    Dispute { clues: [0, 2, 3], conflicts: [[0, 3], [2, 3]], standing: [0, 2] },
+    Dispute { clues: [0, 1, 4], conflicts: [[0, 4], [1, 4]], standing: [0] },
+  ]
+}
+
 test "each source has a column, and each clue is set against the others" {
   expect shown([
     "Zoë (tape 1): [mill] in 1952",

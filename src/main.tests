@@ -37,7 +37,15 @@ fn documented_example(file: Str) -> Text {
 }
 
 test "documented clues stand, unless they quarrel" with scenarios {
-  name = each("consistent", "quarrel", "citation")
+  name = each(
+    "newspaper",
+    "consistent",
+    "two-numbers",
+    "quarrel",
+    "two-documents",
+    "mistyped",
+    "citation",
+  )
   with_tool(() => {
     expect run_command("", input: documented_example("{name}.txt")) == CommandResult {
       exit_code: if name == "consistent" { 0 } else { 1 },

@@ -75,7 +75,7 @@ pub fn write_report(calendar: Calendar, archive: Archive, findings: Findings) ->
 
   ranges = timeline_of(calendar, archive, findings)
   documented = ranges_from(calendar, archive, findings.standing)
-  disputes = group_conflicts(archive.clues.size, findings.conflicts)
+  disputes = group_conflicts(archive.clues.size, findings.conflicts, Set.of(findings.standing))
   numbers = dispute_numbers(archive, disputes)
   by_event = findings.undisputed.group_by(id => archive.clues[id].event)
 
@@ -94,7 +94,9 @@ pub fn write_report(calendar: Calendar, archive: Archive, findings: Findings) ->
 
   if disputes.is_empty() { return text + "\nNo conflicts.\n" }
 
-  text.add("\nCONFLICTS\n\nThe timeline uses none of the clues below.\n")
+  keeps_some = disputes.any(dispute => not dispute.standing.is_empty())
+  exception = if keeps_some { ", except as noted" } else { "" }
+  text.add("\nCONFLICTS\n\nThe timeline uses none of the clues below{exception}.\n")
   for index, dispute in disputes {
     text.add("\nConflict {index + 1}\n{dispute.describe(calendar, archive)}")
   }
