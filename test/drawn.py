@@ -36,7 +36,26 @@ def draw_retold(rng):
 
 
 def typed(clue):
-    return f"{clue.source}: [{clue.event}] {clue.phrase}" + (f" [{clue.other}]" if clue.other else "")
+    other = f" [{clue.other}]" if clue.other else ""
+    mark = " (documented)" if clue.is_documented else ""
+    return f"{clue.source}: [{clue.event}] {clue.phrase}{other}{mark}"
+
+
+def run(clues):
+    return subprocess.run([os.environ["PROGRAM"]], input="\n".join(map(typed, clues)), capture_output=True, text=True)
+
+
+def what_stands(clues):
+    """Asks the program which of the documented clues it keeps if they're the whole file, and aren't marked."""
+    documents = [clue for clue in clues if clue.is_documented]
+    if not documents:
+        return []
+    disputes = run([clue._replace(is_documented=False) for clue in documents]).stdout.partition("\nCONFLICTS\n")[2]
+    return [clue for line, clue in enumerate(documents, 1) if f"line {line}, {clue.source}:" not in disputes]
+
+
+def listed(lines):
+    return f"{', '.join(lines[:-1])} and {lines[-1]}"
 
 
 def described(first, last):
@@ -54,7 +73,7 @@ def check_where_to_look(dispute, clues, seen):
         assert "typing slip" not in dispute, "no line should be named"
         seen["no line named"] += len(shown) >= 10
         return
-    named = f"line {lines[0]}" if len(lines) == 1 else f"any one of lines {', '.join(lines[:-1])} and {lines[-1]}"
+    named = f"line {lines[0]}" if len(lines) == 1 else f"any one of lines {listed(lines)}"
     assert dispute.splitlines()[1:4] == [
         f"    Without {named}, the other clues about these events agree.",
         "    That is where to look for a typing slip. It doesn't say who is right.",
@@ -64,11 +83,44 @@ def check_where_to_look(dispute, clues, seen):
     seen["several lines named"] += len(lines) > 1
 
 
-def check_conflicts(text, clues, seen):
-    """Returns the conflicts that are shown."""
-    conflicts = []
+def check_what_is_kept(dispute, standing, seen):
+    lines = [str(clue.line) for clue in standing if f"line {clue.line}, {clue.source}:" in dispute]
+    if not lines:
+        assert "keeps" not in dispute, "no line is kept"
+    elif len(lines) == 1:
+        assert dispute.endswith(f"\n    Line {lines[0]} is documented, so the timeline keeps it.\n")
+    else:
+        assert dispute.endswith(f"\n    Lines {listed(lines)} are documented, so the timeline keeps them.\n")
+        seen["three lines kept"] += len(lines) >= 3
+
+
+def check_numbers(numbers, standing, seen):
+    """Each of the numbers is a list of its conflicts."""
+    assert numbers == sorted(map(sorted, numbers)), "the conflicts are out of order"
+    numbered = set()
+    for conflicts in numbers:
+        recollections = [frozenset(conflict).difference(standing) for conflict in conflicts]
+        assert len(set(recollections)) == len(conflicts), "the same recollections are listed twice"
+        linked = set(recollections[0])
+        for _ in conflicts:
+            linked.update(*(members for members in recollections if members & linked))
+        assert all(members <= linked for members in recollections), "unrelated conflicts share a number"
+        assert not linked & numbered, "a recollection is under two numbers"
+        numbered |= linked
+    for clue in standing:
+        number_count = sum(any(clue in conflict for conflict in conflicts) for conflicts in numbers)
+        seen["document under two numbers"] += number_count > 1
+
+
+def check_conflicts(text, clues, standing, seen):
+    """Returns the conflicts that are shown under each number."""
+    exception = ", except as noted" if "keeps" in text else ""
+    assert not text or text.startswith(f"\nThe timeline uses none of the clues below{exception}.\n")
+    disputes = []
     for dispute in text.split("\nConflict ")[1:]:
         check_where_to_look(dispute, clues, seen)
+        check_what_is_kept(dispute, standing, seen)
+        conflicts = []
         for numbers, notes in re.findall(r"^    Lines (.*) can't \w+ be true\.\n((?:      .*\n)*)", dispute, re.M):
             conflict = [clues[int(line) - 1] for line in re.findall(r"\d+", numbers)]
             assert not agree(conflict), f"lines {numbers} agree"
@@ -82,20 +134,26 @@ def check_conflicts(text, clues, seen):
                     expected_notes += f"      Without line {clue.line}, the others give [{clue.event}] {given}.\n"
             assert notes == expected_notes, expected_notes
             conflicts.append(conflict)
-    return conflicts
+        disputes.append(conflicts)
+    check_numbers(disputes, standing, seen)
+    return disputes
 
 
-def check_room(clues, kept, conflicts):
+def check_room(clues, standing, kept, conflicts):
     assert agree(kept), "a conflict was missed"
     for conflict in conflicts:
-        for left_out in conflict:
+        for left_out in set(conflict).difference(standing):
             assert agree(kept + [clue for clue in conflict if clue != left_out]), f"line {left_out.line} has won"
     for source in {clue.source for clue in clues}:
         testimony = [clue for clue in clues if clue.source == source]
-        assert agree(kept + testimony) or not agree(testimony), f"there's no room for {source}"
+        assert agree(kept + testimony) or not agree(standing + testimony), f"there's no room for {source}"
+        contradicted = {clue for conflict in conflicts if set(conflict) <= set(standing + testimony) for clue in conflict}
+        assert agree(kept + [clue for clue in testimony if clue not in contradicted]), f"{source} isn't believed at all"
+    for clue in clues:
+        assert clue in kept or agree(kept + [clue]) or not agree(standing + [clue]), f"line {clue.line} has lost"
 
 
-def check_timeline(text, clues, kept):
+def check_timeline(text, clues, standing, kept, numbers):
     quoted = {f"line {clue.line}, {typed(clue)}": clue for clue in kept}
     events, printed = [], set()
     for entry in text.split("\n\n")[1:]:
@@ -104,6 +162,9 @@ def check_timeline(text, clues, kept):
         events.append(event)
         first, last = range_of(event, kept)
         assert shown == described(first, last), f"[{event}] should be {described(first, last)}"
+        documented = described(*range_of(event, standing))
+        if documented != "undated":
+            assert rows.pop(0) == f"    documents alone give {documented}", f"documents give [{event}] {documented}"
 
         cited = {"earliest": [], "latest": [], "both": [], "also": []}
         label = None
@@ -113,8 +174,9 @@ def check_timeline(text, clues, kept):
                 cited[label].append(quoted[row[14:]])
         assert range_of(event, cited["earliest"] + cited["both"])[0] == first, f"[{event}] lacks a reason"
         assert range_of(event, cited["latest"] + cited["both"])[1] == last, f"[{event}] lacks a reason"
-        is_disputed = any(event in (clue.event, clue.other) for clue in clues if clue not in kept)
-        assert ("see conflict" in entry) == is_disputed, f"[{event}] is marked wrongly"
+        disputed_in = [str(number) for number, conflicts in enumerate(numbers, 1)
+                       if any(event in (clue.event, clue.other) for conflict in conflicts for clue in conflict)]
+        assert re.findall(r"see conflict (\d+)", entry) == disputed_in, f"[{event}] is marked wrongly"
         printed.update(*cited.values())
     assert printed == set(kept), "a clue is missing"
     assert sorted(events) == sorted({event for clue in clues for event in (clue.event, clue.other) if event})
@@ -123,15 +185,17 @@ def check_timeline(text, clues, kept):
 def check(clues, seen):
     """Returns the conflicts that are shown."""
     text = "\n".join(map(typed, clues))
-    done = subprocess.run([os.environ["PROGRAM"]], input=text, capture_output=True, text=True)
+    done = run(clues)
+    standing = what_stands(clues)
     try:
         assert (done.returncode, done.stderr) == (0 if agree(clues) else 1, "")
         assert done.stdout.endswith("\nNo conflicts.\n") == (done.returncode == 0)
         timeline, _, disputes = done.stdout.removesuffix("\nNo conflicts.\n").partition("\nCONFLICTS\n")
-        conflicts = check_conflicts(disputes, clues, seen)
-        kept = [clue for clue in clues if not any(clue in conflict for conflict in conflicts)]
-        check_room(clues, kept, conflicts)
-        check_timeline(timeline, clues, kept)
+        numbers = check_conflicts(disputes, clues, standing, seen)
+        conflicts = [conflict for number in numbers for conflict in number]
+        kept = [clue for clue in clues if clue in standing or not any(clue in conflict for conflict in conflicts)]
+        check_room(clues, standing, kept, conflicts)
+        check_timeline(timeline, clues, standing, kept, numbers)
     except Exception as error:
         error.add_note(f"\n{text}\n\n{done.stdout}{done.stderr}")
         raise

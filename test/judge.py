@@ -9,7 +9,7 @@ DATES = [date(1800, 1, 1) + timedelta(n) for n in range(200 * 365)]
 NEAR_YEARS = range(1850, 1950)
 TRIPLES = [(day.year, day.month, day.day) for day in DATES]
 
-Clue = namedtuple("Clue", "line source event phrase other")
+Clue = namedtuple("Clue", "line source event phrase other is_documented", defaults=[False])
 
 DATINGS = {
     "in 1897": lambda d: d.year == 1897,

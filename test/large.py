@@ -51,8 +51,16 @@ def run(lines, expected_code):
     return done.stdout
 
 
+def headings_in(report):
+    return re.findall(r"^(\S.*): event (\d+)$", report, re.MULTILINE)
+
+
+def with_register_marked(lines):
+    return [f"{line} (documented)" if line.startswith("Register:") else line for line in lines]
+
+
 def check_ranges(report, days):
-    headings = re.findall(r"^(\S.*): event (\d+)$", report, re.MULTILINE)
+    headings = headings_in(report)
     assert len(headings) == len(days)
     for heading, event in headings:
         ends = re.findall(r"\d{4}-\d\d-\d\d", heading)
@@ -66,7 +74,8 @@ def check_ranges(report, days):
 def main(event_count=1000, mistake_count=10):
     rng = random.Random(1)
     days, lines = invent(rng, event_count)
-    check_ranges(run(lines, 0), days)
+    without_mistakes = run(lines, 0)
+    check_ranges(without_mistakes, days)
 
     # No mistake may push a true date out of its range, and each has to be shown.
     mistakes = [f"Forgetful: [event {event}] in {days[event].year + 1}" for event in range(0, 25 * mistake_count, 25)]
@@ -75,6 +84,11 @@ def main(event_count=1000, mistake_count=10):
     conflicts = report.split("\nCONFLICTS\n")[1]
     for line in range(1, mistake_count + 1):
         assert f"line {line}, Forgetful:" in conflicts
+
+    # Once the register is marked, it rules out each mistake by itself, so they cost the timeline nothing.
+    report = run(mistakes + with_register_marked(lines), 1)
+    assert headings_in(report) == headings_in(without_mistakes)
+    assert report.count("can't both be true") == report.count("\nConflict ") == mistake_count
 
 
 if __name__ == "__main__":

@@ -8,7 +8,7 @@ import sys
 from concurrent.futures import ThreadPoolExecutor
 
 sys.dont_write_bytecode = True
-from large import check_ranges, invent
+from large import check_ranges, invent, with_register_marked
 
 # The SHA-256 of the report when each of these lines has `before` for `after`, less the lines that say where to look.
 KNOWN_REPORTS = {
@@ -65,11 +65,22 @@ def check_drawn(kind, seed):
     return True
 
 
+def check_mistyped_document():
+    days, lines = invent(random.Random(1), 2000)
+    line = lines.index(f"Register: [event 100] on {days[100]}") + 1
+    report = run_mistyped(with_register_marked(lines), line, "Register: [event 100] on 1985-01-01 (documented)", 30)
+    assert "\n1985-01-01: event 100\n    documents alone give 1985-01-01\n" in report, "the document doesn't stand"
+    hints = re.findall(r"Without (.*), the other clues", report)
+    assert hints and all(str(line) in re.findall(r"\d+", hint) for hint in hints), f"line {line} isn't named"
+
+
 def main(draw_count=2):
     with ThreadPoolExecutor(3) as pool:
         known = pool.map(check_known, KNOWN_REPORTS)
+        document = pool.submit(check_mistyped_document)
         drawn = {kind: pool.map(check_drawn, [kind] * draw_count, range(draw_count)) for kind in SLIPS}
     list(known)  # This raises their failures.
+    document.result()
     for kind, conflicted in drawn.items():
         assert sum(conflicted) > 0, f"no mistyped {kind} made a conflict"
 
