@@ -40,6 +40,27 @@ spec fn completes(conflict: [ClueId], recollections: [ClueId], standing: [ClueId
     and every id in conflict { recollections.has(id) or standing.has(id) }
 }
 
+// Each conflict that was found is shown, with standing clues only if it needs them, and no other
+// is.
+spec fn are_completed(
+  calendar: Calendar,
+  archive: Archive,
+  standing: [ClueId],
+  found: [List<ClueId>],
+  shown: [List<ClueId>],
+) -> Bool {
+  (every recollections in found {
+    any conflict in shown {
+      completes(conflict, recollections, standing)
+        and (can_agree(calendar, archive, recollections) or completes(conflict, recollections, []))
+    }
+  })
+    and every conflict in shown {
+      is_conflict(calendar, archive, conflict)
+        and any recollections in found { completes(conflict, recollections, standing) }
+    }
+}
+
 // What stands, and the clues being weighed that are undisputed or are credible in the version.
 spec fn Search.believed_with(self, version: [ClueId]) -> [ClueId] {
   @standing + @order.filter(id => not @is_disputed[id] or credible(version, @conflicts).has(id))
@@ -116,29 +137,143 @@ spec fn Search.ends_in(self, findings: Findings) -> Bool {
     })
 }
 
-proof fn version_has_room(search: Search, findings: Findings, version: [ClueId]) {
-  require search.ends_in(findings) and any tried in search.versions { tried == version }
-  claim can_agree(
-    search.calendar,
-    search.archive,
-    findings.undisputed + credible(version, search.conflicts),
-  )
+// The search has weighed each of these clues, and hasn't set it aside.
+spec fn Search.keeps(self, kept: [ClueId]) -> Bool {
+  every id in kept {
+    @standing.has(id) or (@order.has(id) and not @is_disputed[id])
+  }
+}
+
+proof fn version_has_room(search: Search, kept: [ClueId], version: [ClueId]) {
+  require search.is_finished() and any tried in search.versions { tried == version }
+  require search.keeps(kept) and are_among(version, search.standing + search.order)
+  claim can_agree(search.calendar, search.archive, kept + credible(version, search.conflicts))
   claim if can_agree(search.calendar, search.archive, search.standing + version) {
-    can_agree(search.calendar, search.archive, findings.undisputed + version)
+    can_agree(search.calendar, search.archive, kept + version)
+  }
+
+  Search { calendar, archive, standing, conflicts, .. } = search
+  agreed = search.believed_with(version)
+  prove search.has_room(version)
+  fewer_still_agree(calendar, archive, kept + credible(version, conflicts), agreed)
+  if can_agree(calendar, archive, standing + version) {
+    // It can't hold a whole conflict, so all of it is credible.
+    prove every conflict in conflicts { not are_among(conflict, version) } by {
+      if are_among(conflict, version) {
+        fewer_still_agree(calendar, archive, standing + conflict, standing + version)
+      }
+    }
+
+    fewer_still_agree(calendar, archive, kept + version, agreed)
+  }
+}
+
+// Each side of a conflict has room, so none of its clues is needless if the kept ones are true.
+proof fn conflicts_given_kept(search: Search, kept: [ClueId], conflict: List<ClueId>) {
+  require search.is_finished() and search.conflicts.has(conflict)
+  require search.keeps(kept) and are_among(search.standing, kept)
+  claim conflict_given(search.calendar, search.archive, kept, conflict)
+
+  Search { calendar, archive, standing, .. } = search
+  fewer_still_agree(calendar, archive, standing + conflict, kept + conflict)
+  prove every left_out in conflict {
+    can_agree(calendar, archive, kept + conflict.filter(id => id != left_out))
+  } by {
+    version_has_room(search, kept, conflict.filter(id => id != left_out))
+  }
+}
+
+proof fn completed_is_conflict(
+  calendar: Calendar,
+  archive: Archive,
+  standing: [ClueId],
+  recollections: [ClueId],
+  documents: [ClueId],
+  whole: [ClueId],
+) {
+  require conflict_given(calendar, archive, standing, recollections)
+  require conflict_given(calendar, archive, recollections, documents)
+  require are_among(documents, standing)
+  require every id: ClueId {
+    whole.has(id) == (recollections.has(id) or documents.has(id))
+  }
+
+  claim is_conflict(calendar, archive, whole)
+  claim documents.is_empty() or can_agree(calendar, archive, recollections)
+
+  if documents.first() is some(first) {
+    fewer_still_agree(
+      calendar,
+      archive,
+      recollections,
+      recollections + documents.filter(id => id != first),
+    )
+  }
+
+  fewer_still_agree(calendar, archive, recollections + documents, whole)
+  prove every left_out in whole {
+    can_agree(calendar, archive, whole.filter(id => id != left_out))
+  } by {
+    others = whole.filter(id => id != left_out)
+    if recollections.has(left_out) {
+      fewer_still_agree(
+        calendar,
+        archive,
+        others,
+        standing + recollections.filter(id => id != left_out),
+      )
+    } else {
+      fewer_still_agree(
+        calendar,
+        archive,
+        others,
+        recollections + documents.filter(id => id != left_out),
+      )
+    }
   }
 }
 
 proof fn no_conflict_is_missed(search: Search, findings: Findings) {
   require search.ends_in(findings)
+  claim findings.account_for(search.archive)
   claim can_agree(search.calendar, search.archive, findings.undisputed)
   claim findings.conflicts.is_empty()
     == can_agree(search.calendar, search.archive, all_clues(search.archive))
 
-  Search { calendar, archive, .. } = search
-  Findings { conflicts, undisputed, .. } = findings
-  version_has_room(search, findings, [])
-  if not conflicts.is_empty() {
-    fewer_still_agree(calendar, archive, conflicts[0], all_clues(archive))
+  Search { calendar, archive, standing, conflicts, .. } = search
+  version_has_room(search, findings.undisputed, [])
+  prove findings.conflicts.is_empty() or findings.conflicts.has(findings.conflicts[0])
+  if conflicts.is_empty() {
+    fewer_still_agree(calendar, archive, all_clues(archive), findings.undisputed)
+  } else {
+    fewer_still_agree(calendar, archive, standing + conflicts[0], all_clues(archive))
+  }
+}
+
+proof fn sides_have_room(search: Search, findings: Findings, shown: List<ClueId>) {
+  require search.ends_in(findings) and findings.conflicts.has(shown)
+  claim every left_out in shown {
+    findings.standing.has(left_out)
+      or can_agree(
+        search.calendar,
+        search.archive,
+        findings.undisputed + shown.filter(id => id != left_out),
+      )
+  }
+
+  Search { calendar, archive, standing, conflicts, .. } = search
+  kept = findings.undisputed
+  found = conflicts.first_where(conflict => completes(shown, conflict, standing)) else return
+  conflicts_given_kept(search, kept, found)
+  prove every left_out in found {
+    can_agree(calendar, archive, kept + shown.filter(id => id != left_out))
+  } by {
+    fewer_still_agree(
+      calendar,
+      archive,
+      kept + shown.filter(id => id != left_out),
+      kept + found.filter(id => id != left_out),
+    )
   }
 }
 
@@ -146,17 +281,17 @@ proof fn each_side_has_room(search: Search, findings: Findings) {
   require search.ends_in(findings)
   claim findings.allow_each_side(search.calendar, search.archive)
 
-  prove every conflict in findings.conflicts {
-    every left_out in conflict {
+  prove every shown in findings.conflicts {
+    every left_out in shown {
       findings.standing.has(left_out)
         or can_agree(
           search.calendar,
           search.archive,
-          findings.undisputed + conflict.filter(id => id != left_out),
+          findings.undisputed + shown.filter(id => id != left_out),
         )
     }
   } by {
-    version_has_room(search, findings, conflict.filter(id => id != left_out))
+    sides_have_room(search, findings, shown)
   }
 }
 
@@ -165,14 +300,58 @@ proof fn source_has_room(search: Search, findings: Findings, source: Str) {
   claim findings.allow_source(search.calendar, search.archive, source)
 
   Search { calendar, archive, .. } = search
-  Findings { conflicts, undisputed, .. } = findings
+  Findings { conflicts, undisputed, standing } = findings
   said = testimony(archive, source)
+  believed = credible(standing + said, conflicts)
   if search.disputed_sources.has(source) {
-    version_has_room(search, findings, said)
+    version_has_room(search, undisputed, said)
+    prove every found in search.conflicts {
+      if are_among(found, said) {
+        any shown in conflicts {
+          are_among(found, shown) and are_among(shown, standing + said)
+        }
+      }
+    }
+
+    fewer_still_agree(
+      calendar,
+      archive,
+      undisputed + believed,
+      undisputed + credible(said, search.conflicts),
+    )
+    fewer_still_agree(calendar, archive, search.standing + said, standing + said)
+    fewer_still_agree(calendar, archive, undisputed + (standing + said), undisputed + said)
   } else {
     // All that it says is undisputed.
     no_conflict_is_missed(search, findings)
-    fewer_still_agree(calendar, archive, undisputed + said, undisputed)
-    fewer_still_agree(calendar, archive, undisputed + credible(said, conflicts), undisputed)
+    fewer_still_agree(calendar, archive, undisputed + (standing + said), undisputed)
+    fewer_still_agree(calendar, archive, undisputed + believed, undisputed)
   }
+}
+
+proof fn kept_documents_stand(search: Search, kept: [ClueId]) {
+  require every id: ClueId { search.order.has(id) == is_documented(search.archive, id) }
+  require every id: ClueId {
+    kept.has(id) == (search.order.has(id) and not search.is_disputed[id])
+  }
+
+  claim stand(search.archive, kept, search.conflicts)
+
+  prove every conflict in search.conflicts { is_quarrel(search.archive, kept, conflict) }
+}
+
+// The first run's conflicts are shown as they were found, since they need no standing clue.
+proof fn quarrels_are_shown(
+  archive: Archive,
+  standing: [ClueId],
+  quarrels: [List<ClueId>],
+  findings: Findings,
+) {
+  require stand(archive, standing, quarrels)
+  require every id: ClueId { findings.standing.has(id) == standing.has(id) }
+  require every quarrel in quarrels {
+    any shown in findings.conflicts { completes(shown, quarrel, []) }
+  }
+
+  claim stand(archive, findings.standing, findings.conflicts)
 }

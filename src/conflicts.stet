@@ -232,6 +232,7 @@ fn Search.first_conflict(edit self, given: [ClueId], suspects: [ClueId]) -> List
     // The new member is needed since the shorter run was consistent. The others still are, since
     // the run has only shrunk.
     spec rest = suspects[..inconsistent_run]
+    prove are_among(rest, last_run) and last_run.has(suspects[inconsistent_run])
     prove every left_out in members {
       can_agree(@calendar, @archive, given + members.filter(id => id != left_out) + rest)
     } by {
@@ -400,7 +401,7 @@ fn Search.try_versions(edit self) {
 // Lets the clues that have been weighed and kept stand, and takes up all the others.
 fn Search.let_stand(edit self, everything: [ClueId]) {
   proved require @is_finished() and every id in everything { id < @archive.clues.size }
-  proved require are_among(@order, everything)
+  proved require @standing.is_empty() and are_among(@order, everything)
   claim every id: ClueId {
     @standing.has(id) == ((old @order).has(id) and not @is_disputed[id])
   }
@@ -410,6 +411,11 @@ fn Search.let_stand(edit self, everything: [ClueId]) {
   }
 
   kept = @order.filter(id => not @is_disputed[id])
+  proof version_has_room(self, kept, [])
+  prove every conflict in @conflicts { conflict_given(@calendar, @archive, kept, conflict) } by {
+    conflicts_given_kept(self, kept, conflict)
+  }
+
   is_kept = @marks(kept)
   @standing = kept
   @order = everything.filter(id => not is_kept[id])
@@ -419,8 +425,26 @@ fn Search.let_stand(edit self, everything: [ClueId]) {
 fn Search.with_documents(edit self, recollections: [ClueId]) -> List<ClueId> {
   proved require conflict_given(@calendar, @archive, @standing, recollections)
   claim is_conflict(@calendar, @archive, result) and completes(result, recollections, @standing)
+  claim can_agree(@calendar, @archive, recollections) or completes(result, recollections, [])
 
-  (recollections + @first_conflict(recollections, @standing)).sorted()
+  proof fewer_still_agree(@calendar, @archive, @standing + recollections, recollections + @standing)
+  documents = @first_conflict(recollections, @standing)
+  conflict = (recollections + documents[..]).sorted()
+  proof completed_is_conflict(@calendar, @archive, @standing, recollections, documents, conflict)
+  conflict
+}
+
+fn Search.whole_conflicts(edit self) -> List<List<ClueId>> {
+  claim are_completed(@calendar, @archive, @standing, @conflicts, result)
+
+  var whole = List<List<ClueId>>()
+  for done, recollections in copy @conflicts {
+    invariant are_completed(@calendar, @archive, @standing, @conflicts[..done], whole)
+
+    whole.push(@with_documents(recollections))
+  }
+
+  whole.sorted()
 }
 
 // Where conflicts overlap, this order decides which of them are found. So it goes by what a clue
@@ -442,21 +466,26 @@ pub fn find_conflicts(calendar: Calendar, archive: Archive) -> Findings {
   ids = List.filled_by(archive.clues.size, id => ClueId(id))
   order = in_search_order(archive, ids)
   var search = Search(calendar, archive, order.filter(id => archive.clues[id].is_documented))
+  prove every id: ClueId { search.order.has(id) == is_documented(archive, id) }
   search.try_versions()
-  search.let_stand(order)
-  search.try_versions()
+  spec quarrels = search.conflicts
+  prove every quarrel in quarrels { not can_agree(calendar, archive, quarrel) }
+  spec first_run = search
 
-  var conflicts = List<List<ClueId>>()
-  for found in copy search.conflicts { conflicts.push(search.with_documents(found)) }
+  search.let_stand(order)
+  proof kept_documents_stand(first_run, search.standing)
+  search.try_versions()
 
   spec finished = search
+  conflicts = search.whole_conflicts()
   findings = Findings {
-    conflicts: conflicts.sorted(),
+    conflicts,
     undisputed: ids.filter(id => not search.is_disputed[id]),
     standing: search.standing.sorted(),
   }
 
   proof no_conflict_is_missed(finished, findings)
+  proof quarrels_are_shown(archive, finished.standing, quarrels, findings)
   proof each_side_has_room(finished, findings)
   prove every clue in archive.clues { findings.allow_source(calendar, archive, clue.source) } by {
     source_has_room(finished, findings, clue.source)

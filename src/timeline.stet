@@ -154,6 +154,13 @@ pub fn timeline_of(calendar: Calendar, archive: Archive, findings: Findings) -> 
   }
 
   ranges = ranges_from(calendar, archive, findings.undisputed)
+  prove every clue in archive.clues {
+    have_room(calendar, archive, findings.standing + testimony(archive, clue.source), ranges)
+  } by {
+    said = findings.standing + testimony(archive, clue.source)
+    room_carries_over(calendar, archive, findings.undisputed, said, ranges)
+  }
+
   prove every id in all_clues(archive) {
     have_room(calendar, archive, findings.standing + [id], ranges)
   } by {
