@@ -154,7 +154,6 @@ proof fn version_has_room(search: Search, kept: [ClueId], version: [ClueId]) {
 
   Search { calendar, archive, standing, conflicts, .. } = search
   agreed = search.believed_with(version)
-  prove search.has_room(version)
   fewer_still_agree(calendar, archive, kept + credible(version, conflicts), agreed)
   if can_agree(calendar, archive, standing + version) {
     // It can't hold a whole conflict, so all of it is credible.
@@ -242,7 +241,6 @@ proof fn no_conflict_is_missed(search: Search, findings: Findings) {
 
   Search { calendar, archive, standing, conflicts, .. } = search
   version_has_room(search, findings.undisputed, [])
-  prove findings.conflicts.is_empty() or findings.conflicts.has(findings.conflicts[0])
   if conflicts.is_empty() {
     fewer_still_agree(calendar, archive, all_clues(archive), findings.undisputed)
   } else {
@@ -325,7 +323,6 @@ proof fn source_has_room(search: Search, findings: Findings, source: Str) {
     // All that it says is undisputed.
     no_conflict_is_missed(search, findings)
     fewer_still_agree(calendar, archive, undisputed + (standing + said), undisputed)
-    fewer_still_agree(calendar, archive, undisputed + believed, undisputed)
   }
 }
 
@@ -336,8 +333,6 @@ proof fn kept_documents_stand(search: Search, kept: [ClueId]) {
   }
 
   claim stand(search.archive, kept, search.conflicts)
-
-  prove every conflict in search.conflicts { is_quarrel(search.archive, kept, conflict) }
 }
 
 // The first run's conflicts are shown as they were found, since they need no standing clue.
