@@ -34,10 +34,37 @@ proof fn conflict_has_a_clue(
   claim conflict.size > 0
 }
 
+// The clue is possible by itself, but not if the standing ones are true.
+spec fn rule_out(calendar: Calendar, archive: Archive, standing: [ClueId], id: ClueId) -> Bool {
+  can_agree(calendar, archive, [id]) and not can_agree(calendar, archive, standing + [id])
+}
+
 // The conflict has just these recollections, and perhaps some standing clues.
 spec fn completes(conflict: [ClueId], recollections: [ClueId], standing: [ClueId]) -> Bool {
   are_among(recollections, conflict)
     and every id in conflict { recollections.has(id) or standing.has(id) }
+}
+
+proof fn ruled_out_alone(
+  calendar: Calendar,
+  archive: Archive,
+  standing: [ClueId],
+  conflict: [ClueId],
+  id: ClueId,
+) {
+  require conflict_given(calendar, archive, standing, conflict) and conflict.has(id)
+  claim every other in conflict {
+    other == id or not rule_out(calendar, archive, standing, id)
+  } by {
+    if other != id {
+      fewer_still_agree(
+        calendar,
+        archive,
+        standing + [id],
+        standing + conflict.filter(member => member != other),
+      )
+    }
+  }
 }
 
 // Each conflict that was found is shown, with standing clues only if it needs them, and no other
@@ -293,6 +320,40 @@ proof fn each_side_has_room(search: Search, findings: Findings) {
   }
 }
 
+// If a source wasn't tried, each of its clues is either kept or is a conflict by itself.
+proof fn untried_source_has_room(search: Search, findings: Findings, source: Str) {
+  require search.ends_in(findings) and not search.disputed_sources.has(source)
+
+  spec said = testimony(search.archive, source)
+  claim can_agree(
+    search.calendar,
+    search.archive,
+    findings.undisputed + credible(said, search.conflicts),
+  )
+  claim if can_agree(search.calendar, search.archive, search.standing + said) {
+    can_agree(search.calendar, search.archive, findings.undisputed + said)
+  }
+
+  Search { calendar, archive, standing, conflicts, .. } = search
+  kept = findings.undisputed
+  prove every conflict in conflicts {
+    every id in conflict {
+      if said.has(id) {
+        are_among(conflict, said) and not can_agree(calendar, archive, standing + said)
+      }
+    }
+  } by {
+    ruled_out_alone(calendar, archive, standing, conflict, id)
+    fewer_still_agree(calendar, archive, standing + [id], standing + said)
+  }
+
+  no_conflict_is_missed(search, findings)
+  fewer_still_agree(calendar, archive, kept + credible(said, conflicts), kept)
+  if can_agree(calendar, archive, standing + said) {
+    fewer_still_agree(calendar, archive, kept + said, kept)
+  }
+}
+
 proof fn source_has_room(search: Search, findings: Findings, source: Str) {
   require search.ends_in(findings)
   claim findings.allow_source(search.calendar, search.archive, source)
@@ -301,29 +362,28 @@ proof fn source_has_room(search: Search, findings: Findings, source: Str) {
   Findings { conflicts, undisputed, standing } = findings
   said = testimony(archive, source)
   believed = credible(standing + said, conflicts)
-  if search.disputed_sources.has(source) {
-    version_has_room(search, undisputed, said)
-    prove every found in search.conflicts {
-      if are_among(found, said) {
-        any shown in conflicts {
-          are_among(found, shown) and are_among(shown, standing + said)
-        }
+  prove every found in search.conflicts {
+    if are_among(found, said) {
+      any shown in conflicts {
+        are_among(found, shown) and are_among(shown, standing + said)
       }
     }
-
-    fewer_still_agree(
-      calendar,
-      archive,
-      undisputed + believed,
-      undisputed + credible(said, search.conflicts),
-    )
-    fewer_still_agree(calendar, archive, search.standing + said, standing + said)
-    fewer_still_agree(calendar, archive, undisputed + (standing + said), undisputed + said)
-  } else {
-    // All that it says is undisputed.
-    no_conflict_is_missed(search, findings)
-    fewer_still_agree(calendar, archive, undisputed + (standing + said), undisputed)
   }
+
+  if search.disputed_sources.has(source) {
+    version_has_room(search, undisputed, said)
+  } else {
+    untried_source_has_room(search, findings, source)
+  }
+
+  fewer_still_agree(
+    calendar,
+    archive,
+    undisputed + believed,
+    undisputed + credible(said, search.conflicts),
+  )
+  fewer_still_agree(calendar, archive, search.standing + said, standing + said)
+  fewer_still_agree(calendar, archive, undisputed + (standing + said), undisputed + said)
 }
 
 proof fn kept_documents_stand(search: Search, kept: [ClueId]) {

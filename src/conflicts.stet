@@ -143,7 +143,8 @@ type Search {
     every left_out in conflict {
       @versions.has(conflict.filter(id => id != left_out))
         and left_out < @archive.clues.size
-        and @disputed_sources.has(@archive.clues[left_out].source)
+        and (@disputed_sources.has(@archive.clues[left_out].source)
+          or rule_out(@calendar, @archive, @standing, left_out))
     }
   }
   claim every source in @disputed_sources {
@@ -261,6 +262,22 @@ fn clues_from(archive: Archive, source: Str) -> List<ClueId> {
     .filter(id => archive.clues[id].source == source)
 }
 
+// The conflict is one recollection, which would be possible but for what stands.
+fn Search.is_ruled_out(edit self, conflict: [ClueId]) -> Bool {
+  proved require conflict_given(@calendar, @archive, @standing, conflict)
+  claim every id in conflict { result == rule_out(@calendar, @archive, @standing, id) }
+
+  first = conflict[0]
+  proof ruled_out_alone(@calendar, @archive, @standing, conflict, first)
+  prove every id in conflict {
+    id == first or not rule_out(@calendar, @archive, @standing, id)
+  } by {
+    ruled_out_alone(@calendar, @archive, @standing, conflict, id)
+  }
+
+  not @is_consistent(@standing + [first]) and @is_consistent([first])
+}
+
 fn Search.set_aside(edit self, conflict: [ClueId]) {
   proved require conflict_given(@calendar, @archive, @standing, conflict)
   proved require are_among(conflict, @order)
@@ -271,9 +288,13 @@ fn Search.set_aside(edit self, conflict: [ClueId]) {
 
   in_line_order = conflict.sorted()
   if @conflicts.has(in_line_order) { return }
+
+  // A memory that the documents rule out by itself is no reason to try the rest of its source's
+  // account. Trying that sooner could change which other memories are set aside.
+  is_ruled_out = @is_ruled_out(conflict)
   prove every id, is_set_aside in @is_disputed {
-    if is_set_aside {
-      @order.has(id) and @disputed_sources.has(@archive.clues[id].source)
+    if is_set_aside and conflict.has(id) {
+      is_ruled_out or @disputed_sources.has(@archive.clues[id].source)
     }
   }
 
@@ -300,13 +321,15 @@ fn Search.set_aside(edit self, conflict: [ClueId]) {
     invariant every left_out in conflict[..done] {
       @versions.has(in_line_order.filter(member => member != left_out))
         and left_out < @archive.clues.size
-        and @disputed_sources.has(@archive.clues[left_out].source)
+        and (@disputed_sources.has(@archive.clues[left_out].source) or is_ruled_out)
     }
 
     @is_disputed[id] = true
     @versions.push(in_line_order.filter(member => member != id))
     source = @archive.clues[id].source
-    if @disputed_sources.add(source) { @versions.push(clues_from(@archive, source)) }
+    if not is_ruled_out and @disputed_sources.add(source) {
+      @versions.push(clues_from(@archive, source))
+    }
   }
 }
 

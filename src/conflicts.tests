@@ -233,3 +233,27 @@ test "a clue that's in no conflict changes none" (lines: MarkedLines) {
     expect conflict_texts(calendar, lines[..id] + lines[id + 1..]) == expected
   }
 }
+
+const auction_notice = "Star: [auction] in 1952 (documented)"
+
+test "a memory that a document rules out costs nothing in its narrator's other conflicts" {
+  lines: List<Str> = [
+    auction_notice,
+    "Cy: [move] in 1953",
+    "Cy: [fire] in 1955",
+    "Ann: [fire] on 1952-02-29",
+    "Cy: [move] in spring",
+    "Bob: [fire] 10 days after [move]",
+  ]
+
+  expect findings_in(lines + ["Ann: [auction] in 1950"]).undisputed == findings_in(lines).undisputed
+}
+
+test "a memory that a document rules out changes nothing, however the others overlap" (seed: u32) {
+  var rng = random.new(seed)
+  tangle = lines_with_different_phrases(edit rng).map(line => line.text()).join("\n")
+  expected = findings_in([auction_notice, tangle]).undisputed
+  for name in ["ann", "bob", "cy", "di"] {
+    expect findings_in([auction_notice, tangle, "{name}: [auction] in 1950"]).undisputed == expected
+  }
+}
