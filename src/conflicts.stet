@@ -402,9 +402,9 @@ fn Search.try_versions(edit self) {
   while tried < @versions.size {
     decreases (@undisputed_count(), max(doubtful - tried, 0), @versions.size - tried)
     invariant @agree_from(doubtful)
+    invariant 0 <= tried <= @versions.size and @follows(old self)
 
     // Each version that has been tried keeps its room.
-    invariant 0 <= tried <= @versions.size and @follows(old self)
     invariant every at in 0..tried { @has_room(@versions[at]) }
 
     spec earlier = self
