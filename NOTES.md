@@ -64,4 +64,4 @@ And these are the program's own:
 - Conflicts are in order of their first lines, then their second and so on, counting standing clues.
   Numbers are in the order of their first conflicts.
 - Which documents are shown against some recollections goes by their words, and not by their lines.
-  Those that date one event are preferred to those that relate two.
+  One that relates two events is only shown if those that date one event aren't enough.

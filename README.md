@@ -64,20 +64,53 @@ summer is June to August, fall or autumn is September to November, and winter is
 February.
 
 ## Conflicts
-A conflict is a set of clues that can't all be true, though they could without any one of them. The
-timeline uses none of them, even if one is from a document or most narrators agree with it. The
-remaining clues always leave room for each disputed clue that's possible by itself, for each conflict
-less any one of its clues, and for everything that one source says. If a source contradicts itself,
-they leave room for all that it says outside those contradictions.
+A conflict is a set of clues that can't all be true, though they could without any one of them. In a
+file with no [documented clues](#documented-clues), the timeline uses none of them, whatever their
+sources and however many narrators agree with one. The remaining clues leave room for each disputed
+clue that's possible by itself, for each conflict less any one of its clues, and for everything that
+one source says. If a source contradicts itself, they leave room for all that it says outside those
+contradictions.
 
 It's for you to settle a conflict: put `#` before the clue that you doubt, and run it again. Where
 conflicts overlap, not every combination is listed, so settling one can bring another to light. Which
 are listed, and so which clues are set aside, can depend on how the clues are phrased. Where two
 clues have the same phrase, it can depend on the names of their events and sources too.
 
+## Documented clues
+End a clue with a space and `(documented)`, in any capitalization, to let it stand against memories:
+
+    Star (p. 1): [the mill closed] on 17 October 1952 (documented)
+
+What counts as documented is your judgment as the archivist, and never the program's. The mark covers
+that one clue, and not its source. In a citation or an event's name it means nothing, and two marks
+make a bad line.
+
+The documented clues are first weighed by themselves, as if they were the whole file. Those that
+aren't set aside then *stand*, and the timeline always uses them. The others stay set aside and have
+their conflicts listed, so no memory settles a quarrel between documents. Every clue that doesn't
+stand is a *recollection*.
+
+Recollections are weighed with everything that stands taken as true, and those in a listed conflict
+are set aside. A memory that the documents rule out by itself takes no other memory with it. The
+remaining clues leave room for each conflict less any one of its recollections, and for each clue and
+each source's whole account, if that agrees with what stands. If a source contradicts itself or what
+stands, they leave room for all that it says outside those contradictions.
+
+If the standing clues limit an event by themselves, its first row says what you can catalogue without
+trusting memory:
+
+    1948-09-01 to 1948-11-30: the school opened
+        documents alone give 1948-01-01 to 1948-12-31
+
+A standing clue is shown in its conflicts like any other, perhaps under several numbers, and each of
+those ends by saying that the timeline keeps it. Where different documents would show the same
+recollections to conflict, one such conflict is listed. [examples/documented](examples/documented) has
+some whole reports.
+
 ## Finding a mistyped line
-Conflicts that share a clue are shown under one number, and one slip can put hundreds of clues there.
-So where ten or more are shown, the report may begin by saying which to check against the tapes:
+Conflicts that share a recollection are shown under one number, and one slip can put hundreds of clues
+there. So where ten or more are shown, the report may begin by saying which to check against the
+tapes:
 
     Conflict 1
         Without any one of lines 1 and 2, the other clues about these events agree.
@@ -85,9 +118,12 @@ So where ten or more are shown, the report may begin by saying which to check ag
 
 It takes every clue in the file that names any of that conflict's events, whether it's shown there or
 not. A line of the conflict is named if, without that one line, those clues could all be true. A named
-line stays set aside like the rest. Nothing is said if no line would be named, or if all of them would
-be. Two mistakes close together may get no such help, since leaving out one still leaves the other.
-[examples/slips](examples/slips) has each of these cases.
+recollection stays set aside like the rest. Nothing is said if no line would be named, or if all of
+them would be. Two mistakes close together may get no such help, since leaving out one still leaves
+the other. [examples/slips](examples/slips) has each of these cases.
+
+A document can be mistyped too, so standing clues count toward the ten and may be named. A named one
+still stands until you mend it.
 
 ## How long it takes
 A project of 50,000 consistent clues takes under a second. Conflicts cost far more, and where events
@@ -96,6 +132,10 @@ taken 1 to 2 seconds among 2,500 clues, 13 to 40 seconds among 10,000, and 47 se
 Clues that contradict each other in a circle, such as two narrators on which event came first, add
 roughly a second for each circle.
 
+Among 10,000 clues, 160 memories that documents rule out took under a second. One slip there took from
+under a second to 35 seconds, depending on what was marked. It's slowest when the slip is in a
+documented clue.
+
 ## What's proved and what's tested
 These are proved for any clues, once they've been read:
 - A date that satisfies all the clues is never ruled out.
@@ -103,10 +143,13 @@ These are proved for any clues, once they've been read:
   output was lost.
 - Unless the output was lost, the whole report is printed.
 - Each conflict is real, and has no needless clue.
-- The timeline uses exactly the clues that are in none of the conflicts found, which is all of them
-  when they agree. The clues that it uses can all be true, and leave room as described above.
+- Only documented clues stand, and each one does unless it's in a listed conflict between documented
+  clues alone, none of which stands.
+- The timeline uses exactly the clues that stand or are in none of the conflicts found, which is all of
+  them when they agree. The clues that it uses can all be true, and leave room as described above.
+- No range goes outside what the standing clues alone give.
 - Each bound is exact: there's a way to date every event that reaches it and satisfies those clues.
-- The clues behind a bound are undisputed, and are enough to give it within the years 1 to 9999.
+- The clues behind a bound aren't set aside, and are enough to give it within the years 1 to 9999.
 - A side of a range is open just when no date limits it, directly or through other events.
 - Using more of a file's clues never moves a bound outward or takes one away, so long as they agree.
 - Given the clues that are shown under one number, the lines to check are just those described above.
@@ -119,14 +162,18 @@ comment. Splitting it into lines and recognizing a comment are only tested.
 
 The proofs start from the constraints that a clue is read as, and stop at the ranges, conflicts and
 lines to check that the report is written from. These are only tested:
-- Reading a clue's source and events, and what each phrase means, which is compared with a second
+- Reading a clue's source, events and mark, and what each phrase means, which is compared with a second
   calendar.
 - Comparisons between two files: that the order of the lines doesn't change what's set aside, that
-  case and spacing don't, that names don't either if no phrase is repeated, and that a new line that
-  isn't set aside widens nothing, even when others conflict.
+  case and spacing don't, that names don't either if no phrase is repeated, and that a new line that's
+  in no listed conflict widens nothing, even when others conflict. Also that the same documented clues
+  stand whatever unmarked clues there are, and that adding a memory that they rule out changes nothing
+  else that's set aside.
+- That the same recollections aren't listed twice with different documents.
 - Writing the report, including the order of events, which conflicts share a number, and their
-  sources. On drawn files of up to seven events, test/drawn.py checks the printed ranges, citations,
-  conflicts and lines to check against a second solver, which shares no code with the program.
+  sources. On drawn files of up to seven events, test/drawn.py and test/marked.py check the printed
+  ranges, citations, conflicts and lines to check against a second solver, which shares no code with
+  the program.
 - The whole program, on an invented project of 1,000 events whose true dates are known.
 - That one slip among 10,000 clues is reported in under a minute, and that naming lines changes nothing
   else in the report, on the three such files in test/slips.py.
