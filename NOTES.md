@@ -24,6 +24,10 @@ None.
 11. No unmarked clue, however many agree with it, changes which documented clues stand or takes a range
     outside what they alone give.
 12. A file with no marks gets exactly the report that it got before there were marks, as quickly.
+    Likewise for a file with no dates joined by `or`.
+13. Dates joined by `or` allow just the days that are in one of them. A day between them is ruled out,
+    though the event's one range may run across it.
+14. Where the clues agree, the order in which a clue gives its dates changes no range.
 
 ## Other rules
 The owner has settled these:
@@ -43,7 +47,9 @@ And these are the program's own:
 - `winter 1952`, `1911-12` and `in October 29` are refused, since each can be read in two ways.
 - `the 1900s` may be a decade or a century, and neither is ruled out. So `in the 1900s` runs to 1999,
   and `after the 1900s` starts in 1910.
-- `2 or 5` means 2 to 5.
+- As a number, `2 or 5` means 2 to 5.
+- Each date beside an `or` is read by itself, so `in spring 1952 or 1953` allows all of 1953.
+- A comma doesn't stand for `or`, so `in 1951, 1952 or 1953` is a bad line.
 - Someone born on February 29 has a birthday on March 1 in other years.
 - An event can't be dated from itself.
 - Parentheses after a source have to be closed, and no word may follow them. So `Ann (Roy) Hill` is
