@@ -1,6 +1,6 @@
 // The few kinds of constraint that every clue is made of, and what it means to satisfy them.
 import ./almanac { Weekday }
-import ./calendar { Calendar, Day }
+import ./calendar { Calendar, Day, Span }
 
 // An event's position in the list of events.
 pub type Event = Size
@@ -47,6 +47,7 @@ pub data Gap { from: Event, to: Event, scale: Scale, at_least: i32 }
 pub type Constraint =
   | not_before(Event, Day)
   | not_after(Event, Day)
+  | not_during(Event, Span)
   | falls_on(Event, Pattern)
   | gap(Gap)
 
@@ -55,6 +56,7 @@ pub fn Constraint.holds(self, calendar: Calendar, dates: [Day]) -> Bool {
   match self {
     :not_before(event, day) => dates[event] >= day
     :not_after(event, day) => dates[event] <= day
+    :not_during(event, span) => dates[event] < span.first or dates[event] > span.last
     :falls_on(event, pattern) => pattern.matches(calendar, dates[event])
     :gap(Gap { from, to, scale, at_least }) =>
       scale.reading(calendar, dates[to]) >= scale.reading(calendar, dates[from]) + at_least
@@ -64,7 +66,8 @@ pub fn Constraint.holds(self, calendar: Calendar, dates: [Day]) -> Bool {
 // The constraint names no event beyond the first `event_count`.
 pub spec fn is_about(constraint: Constraint, event_count: Int) -> Bool {
   match constraint {
-    :not_before(event, _) | :not_after(event, _) | :falls_on(event, _) => event < event_count
+    :not_before(event, _) | :not_after(event, _) | :not_during(event, _) | :falls_on(event, _) =>
+      event < event_count
     :gap(gap) => gap.from < event_count and gap.to < event_count
   }
 }

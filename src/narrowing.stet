@@ -28,7 +28,8 @@ pub data Bounds { days: List<Day>, reasons: List<List<Size>> }
 // The event that has to move to mend a broken constraint.
 pub fn moved_by(constraint: Constraint, side: Side) -> Event {
   match constraint {
-    :not_before(event, _) | :not_after(event, _) | :falls_on(event, _) => event
+    :not_before(event, _) | :not_after(event, _) | :not_during(event, _) | :falls_on(event, _) =>
+      event
     :gap(gap) => if side is :earliest { gap.to } else { gap.from }
   }
 }
@@ -38,7 +39,7 @@ fn cause_of(constraint: Constraint, side: Side) -> Event? {
   match constraint {
     :not_before(event, _) => if side is :earliest { none } else { event }
     :not_after(event, _) => if side is :earliest { event } else { none }
-    :falls_on(event, _) => event
+    :not_during(event, _) | :falls_on(event, _) => event
     :gap(gap) => if side is :earliest { gap.from } else { gap.to }
   }
 }
@@ -109,6 +110,10 @@ pub fn nearest_day(calendar: Calendar, side: Side, bounds: [Day], broken: Constr
   match broken {
     :not_before(_, day) => if side is :earliest and day <= calendar.last_day() { day } else { none }
     :not_after(_, day) => if side is :latest { day } else { none }
+    :not_during(_, span) => {
+      day = if side is :earliest { span.last + 1 } else { span.first - 1 }
+      if 0 <= day <= calendar.last_day() { day } else { none }
+    }
     :falls_on(event, pattern) => nearest_match(calendar, side, bounds[event], pattern)
     :gap(gap) => nearest_across(calendar, side, bounds, gap)
   }

@@ -1,4 +1,5 @@
 import random
+import ./calendar { Span }
 
 fn days_apart(from: Event, to: Event, at_least: i32) -> Constraint {
   :gap(Gap { from, to, scale: :days, at_least })
@@ -21,6 +22,22 @@ test "bounds pass along gaps and patterns, and keep their reasons" {
   latest = narrow(calendar, :latest, 2, given)
   expect latest.days.map(day => calendar.format(day)) == ["1952-03-27", "1952-04-06"]
   expect latest.reasons == [[3, 0, 1], [3, 0]]
+}
+
+test "a bound jumps over days that are ruled out, and keeps the reason that it was among them" {
+  calendar = Calendar.load(1952, 1952)
+  ruled_out: Constraint = :not_during(0, Span { first: 10, last: 20 })
+  day = each(10, 15, 20)
+  expect narrow(calendar, :earliest, 1, [ruled_out, :not_before(0, day)])
+    == Bounds { days: [21], reasons: [[1, 0]] }
+  expect narrow(calendar, :latest, 1, [ruled_out, :not_after(0, day)])
+    == Bounds { days: [9], reasons: [[1, 0]] }
+}
+
+test "a bound never jumps off the calendar" {
+  calendar = Calendar.load(1952, 1952)
+  every_day = Span { first: 0, last: calendar.last_day() }
+  expect narrow(calendar, each(Side.all), 1, [:not_during(0, every_day)]) fails Contradiction { .. }
 }
 
 test "a circle is found quickly, however many events follow it" {
@@ -59,6 +76,7 @@ type FewUnits = i32 where -3 <= it <= 3
 type Step =
   | not_before(FewEvents, FewDays)
   | not_after(FewEvents, FewDays)
+  | not_during(FewEvents, FewDays, FewDays)
   | falls_on(FewEvents, Pattern)
   | gap(FewEvents, FewEvents, constraints.Scale, FewUnits)
 
@@ -66,6 +84,7 @@ fn Step.constraint(self) -> Constraint {
   match self {
     :not_before(event, day) => :not_before(event, day)
     :not_after(event, day) => :not_after(event, day)
+    :not_during(event, first, last) => :not_during(event, Span { first, last })
     :falls_on(event, pattern) => :falls_on(event, pattern)
     :gap(from, to, scale, at_least) => :gap(Gap { from, to, scale, at_least })
   }
