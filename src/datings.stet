@@ -1,7 +1,7 @@
 // Says what a phrase that dates one event means, as constraints. Words are given in lower case,
 // without "the" or "of".
 import time
-import ./calendar { Calendar, Day }
+import ./calendar { Calendar, Day, Span }
 import ./constraints { Constraint, Event, Month, Pattern }
 import ./dates {
   DateProblem, day_of_month, earliest_end, month_named, months_named, read_date, weekday_named,
@@ -19,8 +19,7 @@ pub fn read_dating(calendar: Calendar, event: Event, words: [Str]) -> List<Const
   match preposition {
     "in" | "on" => {
       if read_pattern(preposition, rest) is some(pattern) { return [:falls_on(event, pattern)] }
-      span = read_date(calendar, rest)
-      [:not_before(event, span.first), :not_after(event, span.last)]
+      within_any(event, read_alternatives(calendar, rest))
     }
     "before" => [:not_after(event, checked_day(calendar, read_date(calendar, rest).first - 1))]
     "after" => [:not_before(event, checked_day(calendar, earliest_end(calendar, rest) + 1))]
@@ -33,6 +32,36 @@ pub fn read_dating(calendar: Calendar, event: Event, words: [Str]) -> List<Const
     }
     else => fail DatingProblem.unknown_phrase
   }
+}
+
+// Reads one date, or several that are joined by "or".
+fn read_alternatives(calendar: Calendar, words: [Str]) -> List<Span> {
+  var spans = List<Span>()
+  for at, date in words.split_where(word => word == "or") {
+    repeats_preposition = at > 0 and date is ["in" | "on", ..]
+    spans.push(read_date(calendar, if repeats_preposition { date[1..] } else { date }))
+  }
+
+  spans
+}
+
+// Keeps the event from the first day of the spans to the last, and out of the days between them.
+fn within_any(event: Event, spans: [Span]) -> List<Constraint> {
+  require not spans.is_empty()
+
+  in_order = spans.sorted_by(span => span.first)
+  var meaning: List<Constraint> = [:not_before(event, in_order[0].first)]
+  var last = in_order[0].last
+  for span in in_order {
+    if span.first > last + 1 {
+      meaning.push(:not_during(event, Span { first: last + 1, last: span.first - 1 }))
+    }
+
+    last = max(last, span.last)
+  }
+
+  meaning.push(:not_after(event, last))
+  meaning
 }
 
 fn checked_day(calendar: Calendar, day: Int) -> Day {

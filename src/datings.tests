@@ -69,6 +69,7 @@ fn check_readings(form: Str, rule: fn(Int, Int, Int) -> Bool) {
 
 test "in any phrase, a decade or a century allows just what one of its readings does" {
   check_readings("in _", (year, first, last) => first <= year <= last)
+  check_readings("in 1955 or _", (year, first, last) => year == 1955 or first <= year <= last)
   check_readings("before _", (year, first, _) => year < first)
   check_readings("after _", (year, _, last) => year > last)
   check_readings("between 1895 and _", (year, _, last) => 1895 <= year <= last)
@@ -90,6 +91,9 @@ test "no phrase is accepted with its year cut to two digits" {
     "on 7 may _",
     "on may 7 _",
     "on _-05-07",
+    "in 1952 or _",
+    "on may 7 _ or in 1952",
+    "on 7 may 1952 or may _",
     "before may _",
     "after may _",
     "between may _ and 2000",
@@ -105,4 +109,62 @@ test "no phrase is accepted with its year cut to two digits" {
       form.replace("_", digits).words().list(),
     ) fails DateProblem.not_a_date
   }
+}
+
+test "dates joined by or allow just the days that are in one of them" {
+  check_dating("in 1951 or 1952", date => date.year <= 1952)
+  check_dating("in 1953 or in 1951", date => date.year != 1952)
+  check_dating("in 1952 or may 1952 or july 1952 or 1952", date => date.year == 1952)
+  check_dating(
+    "on 1952-03-01 or february 28 1952",
+    date => "{date}" == "1952-02-28" or "{date}" == "1952-03-01",
+  )
+
+  check_dating(
+    "in 1952 or on 3 may 1953 or winter 1951-52",
+    date => "1951-12-01" <= "{date}" <= "1952-12-31" or "{date}" == "1953-05-03",
+  )
+
+  check_dating(
+    "in spring 1952 or 1953",
+    date => date.year == 1953 or (date.year == 1952 and 3 <= date.month <= 5),
+  )
+}
+
+test "the order of a clue's dates doesn't change its meaning" {
+  calendar = Calendar.load(1950, 1959)
+  forms = ["1950s", "1952", "1953", "january 1952", "winter 1951-52", "1952-12-31", "may 1955"]
+  (a, b, c) = (each(forms), each(forms), each(forms))
+  expected = read_dating(calendar, 0, "in {a} or {b} or {c}".words().list())
+  expect read_dating(calendar, 0, "in {b} or {a} or {c}".words().list()) == expected
+  expect read_dating(calendar, 0, "in {a} or {c} or {b}".words().list()) == expected
+}
+
+test "or needs a whole date on each side, and only follows in or on" {
+  phrase = each(
+    "in october or november 1952",
+    "on 3 or 10 may 1952",
+    "in 1952 or 53",
+    "in spring or summer",
+    "in 1952 or spring",
+    "on a sunday or 1952",
+    "on 25 december or 1952",
+    "in winter 1951-52 or 1952-53",
+    "in 1951 1952 or 1953",
+    "in or",
+    "in 1952 or",
+    "in or 1952",
+    "in 1952 or in",
+    "in 1952 or or 1953",
+    "in in 1952 or 1953",
+    "in 1952 or in on 1953",
+    "in 1952 or after 1953",
+    "before 1952 or 1953",
+    "after 1952 or in 1953",
+    "between 1951 or 1952 and 1953",
+    "between 1951 and 1952 or 1953",
+  )
+
+  calendar = Calendar.load(1950, 1959)
+  expect read_dating(calendar, 0, phrase.words().list()) fails DateProblem.not_a_date
 }

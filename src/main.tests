@@ -5,6 +5,7 @@ const mill_town: [u8] = embed "../examples/mill-town.txt"
 const mill_town_report: [u8] = embed "../examples/mill-town.out"
 const slip_examples = embed "../examples/slips/"
 const documented_examples = embed "../examples/documented/"
+const alternative_examples = embed "../examples/alternatives/"
 
 fn with_tool(scene: fn()) {
   scenarios.run(main, autostart: false, files: [("mill-town.txt", mill_town)], scene)
@@ -63,6 +64,37 @@ test "a line with two marks prints no timeline" with scenarios {
     expect run_command("", input: input) == CommandResult {
       exit_code: 2,
       stderr: "recollect: line 2: a clue can only be marked (documented) once\n",
+    }
+  })
+}
+
+fn alternative_example(file: Str) -> Text {
+  (_, bytes) =
+    alternative_examples.first_where(((name, _)) => name == file) else panic("no such example")
+  bytes.utf8_lossy()
+}
+
+test "a clue may give several dates" with scenarios {
+  name = each("forms", "related", "conflict", "documented", "numbers", "days-between")
+  with_tool(() => {
+    expect run_command("", input: alternative_example("{name}.txt")) == CommandResult {
+      exit_code: if name is "conflict" | "days-between" { 1 } else { 0 },
+      stdout: alternative_example("{name}.out"),
+    }
+  })
+}
+
+test "a misplaced or prints no timeline" with scenarios {
+  (input, line) = each(
+    ("Agnes: [we moved] in October or November 1952\n", 1),
+    ("Agnes: [we moved] in 1952 or 1953\nAgnes: [the fire] before 1952 or 1953\n", 2),
+    ("Agnes: [we moved] in 1952 or (documented)\n", 1),
+  )
+
+  with_tool(() => {
+    expect run_command("", input: input) == CommandResult {
+      exit_code: 2,
+      stderr: "recollect: line {line}: expected a date, such as 1952-10-17, October 1952, spring 1953 or 1952\n",
     }
   })
 }
