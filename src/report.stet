@@ -27,11 +27,12 @@ fn quoted(archive: Archive, ids: [ClueId]) -> List<Text> {
   })
 }
 
-// A bound is counted from a date that somebody gave, or else from an end of the calendar.
+// A bound is counted from a date that somebody gave, or else from an end of the calendar. Only its
+// first reason can be that date. A later one just moves the bound on to another of its own dates.
 fn reasons_for(archive: Archive, side: Side, found: Bound?) -> List<Text> {
   bound = found else return []
   var rows = quoted(archive, bound.reasons)
-  if not bound.reasons.any(id => gives_a_date(archive.clues[id], side)) {
+  if not bound.reasons.first_items(1).any(id => gives_a_date(archive.clues[id], side)) {
     rows.insert(0, "the {if side is :earliest { "start" } else { "end" }} of the calendar")
   }
 

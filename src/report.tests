@@ -28,6 +28,24 @@ test "a bound at the end of the calendar has a reason" {
     """)
 }
 
+test "the calendar is named when it's what rules out one of a clue's dates" {
+  calendar = Calendar.load(1950, 1959)
+  archive = read_archive(calendar, """
+    Ann: [a] in 1950 or 1955 or 1959
+    Bob: [a] two years after [b]
+    Cy: [a] two years before [c]
+    """)
+  expect write_report(calendar, archive, find_conflicts(calendar, archive)).contains("""
+    1955-01-01 to 1955-12-31: a
+        earliest  the start of the calendar
+                  line 2, Bob: [a] two years after [b]
+                  line 1, Ann: [a] in 1950 or 1955 or 1959
+        latest    the end of the calendar
+                  line 3, Cy: [a] two years before [c]
+                  line 1, Ann: [a] in 1950 or 1955 or 1959
+    """)
+}
+
 test "a bound's clues give it alone, or else the calendar is named with them" (lines: Lines) {
   calendar = Calendar.load(1952, 1955)  // The sample dates touch both ends.
   archive = archive_of(calendar, lines)
