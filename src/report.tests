@@ -49,16 +49,25 @@ test "the calendar is named when it's what rules out one of a clue's dates" {
 test "a bound's clues give it alone, or else the calendar is named with them" (lines: Lines) {
   calendar = Calendar.load(1952, 1955)  // The sample dates touch both ends.
   archive = archive_of(calendar, lines)
+  longer = sample_calendar()
+  in_longer = archive_of(longer, lines)
   for event, range in timeline_of(calendar, archive, find_conflicts(calendar, archive)) {
     text = evidence(archive, range, [])
-    if range.earliest is some(bound) {
-      alone = bounds_from(calendar, archive, :earliest, bound.reasons)[event]
-      expect (alone?.day == bound.day) != text.contains("the start of the calendar")
-    }
+    for (side, found, end) in [
+      (Side.earliest, range.earliest, "start"),
+      (Side.latest, range.latest, "end"),
+    ] {
+      bound = found else continue
+      is_named = text.contains("the {end} of the calendar")
+      if not is_named {
+        anywhere = bounds_from(longer, in_longer, side, bound.reasons)[event]
+        expect anywhere is some(same) and longer.format(same.day) == calendar.format(bound.day)
+      }
 
-    if range.latest is some(bound) {
-      alone = bounds_from(calendar, archive, :latest, bound.reasons)[event]
-      expect (alone?.day == bound.day) != text.contains("the end of the calendar")
+      // A clue with two dates anchors its event, even in a count that began at the calendar's end.
+      if is_named and bound.reasons.any(id => lines[id].saying is :dates(:either_year)) { continue }
+      alone = bounds_from(calendar, archive, side, bound.reasons)[event]
+      expect (alone?.day == bound.day) != is_named
     }
   }
 }

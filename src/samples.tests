@@ -10,6 +10,7 @@ pub table Dating | text: Str {
   in_1952        | "in 1952"
   in_1953        | "in 1953"
   in_1955        | "in 1955"
+  either_year    | "in 1954 or February 1952"
   leap_day       | "on 1952-02-29"
   early          | "before June 1953"
   late           | "after 1952"

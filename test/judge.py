@@ -29,6 +29,16 @@ DATINGS = {
     "on 25 December": lambda d: (d.month, d.day) == (12, 25),
 }
 
+ALTERNATIVES = {
+    "in 1899 or 1900": lambda d: d.year in (1899, 1900),
+    "in 1902 or 1897": lambda d: d.year in (1897, 1902),
+    "in 1900 OR in 1896 or 1902 or 1898 or 1900": lambda d: d.year in (1896, 1898, 1900, 1902),
+    "in spring 1901 or the spring of 1899": lambda d: d.year in (1899, 1901) and d.month in (3, 4, 5),
+    "in 1899 or May 1899 or winter 1899-00": lambda d: (1899, 1) <= (d.year, d.month) <= (1900, 2),
+    "on 28 February 1900 or on March 2, 1900": lambda d: d in (date(1900, 2, 28), date(1900, 3, 2)),
+    "on 1896-02-29 or in 1901": lambda d: d == date(1896, 2, 29) or d.year == 1901,
+}
+
 
 def triple(year, month, day):
     """The month may run on into another year, and needn't have such a day."""
@@ -66,7 +76,7 @@ RELATIONS = {
     "at most 6 months after": lambda n, d: (n, on_or_after(d.year, d.month + 7, d.day)),
 }
 
-DAYS_ALLOWED = {phrase: [n for n, d in enumerate(DATES) if rule(d)] for phrase, rule in DATINGS.items()}
+DAYS_ALLOWED = {phrase: [n for n, d in enumerate(DATES) if rule(d)] for phrase, rule in (DATINGS | ALTERNATIVES).items()}
 WINDOWS = {phrase: tuple(zip(*(rule(n, d) for n, d in enumerate(DATES)))) for phrase, rule in RELATIONS.items()}
 
 # `possible_days` bisects these.
