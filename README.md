@@ -176,7 +176,8 @@ lines to check that the report is written from. These are only tested:
   the program.
 - The whole program, on an invented project of 1,000 events whose true dates are known.
 - That one slip among 10,000 clues is reported in under a minute, and that naming lines changes nothing
-  else in the report, on the three such files in test/slips.py.
+  else in the report, on the three such files in slow/slips.py. `stet test` leaves that script out, so
+  run it by itself, as `PROGRAM=tmp/recollect slow/slips.py`.
 - That the program doesn't crash. The proofs are about the runs that don't.
 
 Each run checks that Python's months have 28 to 31 days and that their weekdays follow on. That

@@ -6,8 +6,10 @@ import re
 import subprocess
 import sys
 from concurrent.futures import ThreadPoolExecutor
+from pathlib import Path
 
 sys.dont_write_bytecode = True
+sys.path.insert(0, str(Path(__file__).resolve().parents[1] / "test"))
 from large import check_ranges, invent, with_register_marked
 
 # The SHA-256 of the report when each of these lines has `before` for `after`, less the lines that say where to look.
