@@ -2,7 +2,7 @@
 // without "the" or "of".
 import time
 import ./calendar { Calendar, Day, Span }
-import ./constraints { Constraint, Event, Month, Pattern }
+import ./constraints { Constraint, Event, Month, Pattern, are_in, is_solution }
 import ./dates {
   DateProblem, day_of_month, earliest_end, month_named, months_named, read_date, weekday_named,
 }
@@ -45,14 +45,41 @@ fn read_alternatives(calendar: Calendar, words: [Str]) -> List<Span> {
   spans
 }
 
+spec fn is_in_any(day: Int, spans: [Span]) -> Bool {
+  any span in spans { span.first <= day <= span.last }
+}
+
 // Keeps the event from the first day of the spans to the last, and out of the days between them.
 fn within_any(event: Event, spans: [Span]) -> List<Constraint> {
   require not spans.is_empty()
 
+  // Every day of every date is allowed, in whatever order they come, and no other day is.
+  claim every calendar: Calendar {
+    every dates: [Day] {
+      if event < dates.size and are_in(calendar, dates) {
+        is_solution(calendar, dates, result) == is_in_any(dates[event], spans)
+      }
+    }
+  }
+
   in_order = spans.sorted_by(span => span.first)
   var meaning: List<Constraint> = [:not_before(event, in_order[0].first)]
   var last = in_order[0].last
-  for span in in_order {
+  for done, span in in_order {
+    invariant every earlier in in_order[..done] { earlier.last <= last }
+    invariant done > 0 or last == in_order[0].last
+    invariant every calendar: Calendar {
+      every dates: [Day] {
+        if event < dates.size and are_in(calendar, dates) {
+          if is_in_any(dates[event], in_order) {
+            is_solution(calendar, dates, meaning)
+          } else {
+            dates[event] > last or not is_solution(calendar, dates, meaning)
+          }
+        }
+      }
+    }
+
     if span.first > last + 1 {
       meaning.push(:not_during(event, Span { first: last + 1, last: span.first - 1 }))
     }
