@@ -67,7 +67,8 @@ fn within_any(event: Event, spans: [Span]) -> List<Constraint> {
   var last = in_order[0].last
   for done, span in in_order {
     invariant every earlier in in_order[..done] { earlier.last <= last }
-    invariant done > 0 or last == in_order[0].last
+
+    // No day of any span is ruled out, and every other day up to `last` is.
     invariant every calendar: Calendar {
       every dates: [Day] {
         if event < dates.size and are_in(calendar, dates) {
