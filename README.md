@@ -32,8 +32,8 @@ prints
     No conflicts.
 
 Under each event are the clues behind its `earliest` bound, its `latest` bound or `both`. Its other
-clues are marked `also`. Both ends of a range are possible, but a season or a weekday may rule out
-days between them.
+clues are marked `also`. Both ends of a range are possible, but a season, a weekday or an `or` may
+rule out days between them.
 
 The exit code is 0 if the clues agree, 1 if some conflict, 2 if the input can't be read or has bad
 lines, and 3 if the output couldn't be written or Python's calendar made no sense.
@@ -48,6 +48,7 @@ comment.
 |-|-|
 | `on 1952-10-17`, `on 17 October 1952`, `on October 17, 1952` | that day |
 | `in October 1952`, `in spring 1953`, `in winter 1951-52`, `in 1952`, `in the 1950s` | any day in it |
+| `in 1952 or 1953`, `on 3 May 1952 or on 10 May 1952 or in June 1952` | any day in one of them |
 | `before 1952`, `after March 1952` | before it began, or after it ended |
 | `between 1950 and June 1952` | from the start of one to the end of the other |
 | `in spring`, `in May`, `in November to March`, `on a Sunday`, `on 25 December` | in any year |
@@ -62,6 +63,11 @@ comment.
 A number can also be `2 to 4`, `two or three`, `at least 2` or `at most 4`. Spring is March to May,
 summer is June to August, fall or autumn is September to November, and winter is December to
 February.
+
+Dates joined by `or` are one clue, which says that one of them is right. They can only follow `in` or
+`on`, and may come in any order, overlap or repeat. Each needs its own whole year, so
+`in October or November 1952` is a bad line. `in 1952 or 1954` is shown as one range, from 1952 to 1954,
+but it rules out 1953. [examples/alternatives](examples/alternatives) has some whole reports.
 
 ## Conflicts
 A conflict is a set of clues that can't all be true, though they could without any one of them. In a
@@ -160,6 +166,9 @@ These are proved for any clues, once they've been read:
 It's also proved that a file is only accepted if each of its lines became a clue, or is blank or a
 comment. Splitting it into lines and recognizing a comment are only tested.
 
+And it's proved that dates joined by `or` allow every day that's in one of them, and no other, whatever
+their order. Reading the dates from the words is only tested.
+
 The proofs start from the constraints that a clue is read as, and stop at the ranges, conflicts and
 lines to check that the report is written from. These are only tested:
 - Reading a clue's source, events and mark, and what each phrase means, which is compared with a second
@@ -168,12 +177,12 @@ lines to check that the report is written from. These are only tested:
   case and spacing don't, that names don't either if no phrase is repeated, and that a new line that's
   in no listed conflict widens nothing, even when others conflict. Also that the same documented clues
   stand whatever unmarked clues there are, and that adding a memory that they rule out changes nothing
-  else that's set aside.
+  else that's set aside. And that where the clues agree, the order of a clue's dates changes no range.
 - That the same recollections aren't listed twice with different documents.
 - Writing the report, including the order of events, which conflicts share a number, and their
-  sources. On drawn files of up to seven events, test/drawn.py and test/marked.py check the printed
-  ranges, citations, conflicts and lines to check against a second solver, which shares no code with
-  the program.
+  sources. On drawn files of up to seven events, test/drawn.py, test/marked.py and
+  test/alternatives.py check the printed ranges, citations, conflicts and lines to check against a
+  second solver, which shares no code with the program.
 - The whole program, on an invented project of 1,000 events whose true dates are known.
 - That one slip among 10,000 clues is reported in under a minute, and that naming lines changes nothing
   else in the report, on the three such files in slow/slips.py. `stet test` leaves that script out, so
