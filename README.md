@@ -143,44 +143,51 @@ under a second to 35 seconds, depending on what was marked. It's slowest when th
 documented clue.
 
 ## What's proved and what's tested
-These are proved for any clues, once they've been read:
+These are proved for any clues, within the years 1 to 9999. The proofs begin once the clues have been
+read, and end before the report is put into words.
+
+Ranges:
 - A date that satisfies all the clues is never ruled out.
-- A conflict is found just when the clues can't all be true, and the exit code says so, unless the
-  output was lost.
-- Unless the output was lost, the whole report is printed.
-- Each conflict is real, and has no needless clue.
-- Only documented clues stand, and each one does unless it's in a listed conflict between documented
-  clues alone, none of which stands.
-- The timeline uses exactly the clues that stand or are in none of the conflicts found, which is all of
-  them when they agree. The clues that it uses can all be true, and leave room as described above.
-- No range goes outside what the standing clues alone give.
-- Each bound is exact: there's a way to date every event that reaches it and satisfies those clues.
-- The clues behind a bound aren't set aside, and are enough to give it within the years 1 to 9999.
+- The timeline uses every standing clue and every clue that's in no listed conflict, and no others.
+- Each end of a range is possible: the timeline's clues could all be true with the event on that day.
+- The clues behind a bound aren't set aside, and are enough to give it. They may not all be needed.
 - A side of a range is open just when no date limits it, directly or through other events.
-- Using more of a file's clues never moves a bound outward or takes one away, so long as they agree.
-- Given the clues that are shown under one number, the lines to check are just those described above.
-  So if lines are named, and one line is all that's wrong with the file, it's among them.
-- Narrowing, finding the open sides, the search for conflicts and choosing the lines to check always
-  end, though that doesn't say how soon.
+- No range goes outside what the standing clues alone give.
+- Using more of a file's clues never widens a range, so long as they all agree.
 
-It's also proved that a file is only accepted if each of its lines became a clue, or is blank or a
-comment. Splitting it into lines and recognizing a comment are only tested.
+Conflicts:
+- A conflict is found just when the clues can't all be true. That doesn't mean that every conflict is
+  listed.
+- Each conflict is real, and has no needless clue.
+- The clues that the timeline uses can all be true. They leave room for each narrator, as described
+  under [Conflicts](#conflicts) and [Documented clues](#documented-clues).
+- Only documented clues stand. Each one does, unless it's in a listed conflict between documented clues
+  that are all set aside.
+- The lines to check for a slip are just those described [above](#finding-a-mistyped-line). So if lines
+  are named, and one line is all that's wrong with the file, it's among them.
+- Working out the ranges, the conflicts and the lines to check always ends, though perhaps not soon.
 
-And it's proved that dates joined by `or` allow every day that's in one of them, and no other, whatever
-their order. Reading the dates from the words is only tested.
+Three things are proved about reading and printing:
+- A file is only accepted if each of its lines became a clue, or is blank or a comment.
+- Dates joined by `or`, once read, allow every day that's in one of them and no other, whatever their
+  order.
+- Unless the output can't be written, a report is printed to its end, and the exit code says whether
+  the clues can all be true.
 
-The proofs start from the constraints that a clue is read as, and stop at the ranges, conflicts and
-lines to check that the report is written from. These are only tested:
-- Reading a clue's source, events and mark, and what each phrase means, which is compared with a second
-  calendar.
-- Comparisons between two files: that the order of the lines doesn't change what's set aside, that
-  case and spacing don't, that names don't either if no phrase is repeated, and that a new line that's
-  in no listed conflict widens nothing, even when others conflict. Also that the same documented clues
-  stand whatever unmarked clues there are, and that adding a memory that they rule out changes nothing
-  else that's set aside. And that where the clues agree, the order of a clue's dates changes no range.
+These are only tested:
+- Splitting a file into lines, recognizing blank lines and comments, and that a good line is accepted.
+- Reading a clue's source, events, dates and mark, and telling when two names are the same.
+- What each phrase means, which is compared with a second calendar.
+- That these don't change what's set aside: reordering the lines, changing capitals, typing several
+  spaces for one, and renaming events or sources if no phrase is repeated.
+- That a new line that's in no listed conflict widens nothing, even when others conflict.
+- That the same documented clues stand whatever unmarked clues there are, and that adding a memory that
+  they rule out changes nothing else that's set aside.
+- That where the clues agree, retyping a clue with its dates in another order changes no range.
 - That the same recollections aren't listed twice with different documents.
-- Writing the report, including the order of events, which conflicts share a number, and their
-  sources. On drawn files of up to seven events, test/drawn.py, test/marked.py and
+- Writing the report: that it shows every event and conflict, with the right dates and sources, the
+  order of events, which conflicts share a number, and the rows that begin `documents alone give` or
+  `Without line`. On drawn files of up to seven events, test/drawn.py, test/marked.py and
   test/alternatives.py check the printed ranges, citations, conflicts and lines to check against a
   second solver, which shares no code with the program.
 - The whole program, on an invented project of 1,000 events whose true dates are known.
