@@ -135,3 +135,20 @@ test "bad input prints no timeline" with scenarios {
       == CommandResult { exit_code: 2, stderr: "recollect: \"x\": no such file or folder\n" }
   })
 }
+
+// The phrase relates a move to a known date. It has to be refused, with this advice.
+fn expect_refused(phrase: Str, advice: Str) {
+  input = """
+    Star: [the mill closed] on 17 October 1952
+    Agnes: [we moved] {phrase} [the mill closed]
+    Walter: [we moved] in spring 1953
+    """
+  CommandResult { exit_code, stdout, stderr, .. } = run_command("", input: input)
+  expect (exit_code, stdout) == (2, "")
+  expect stderr.starts_with("recollect: line 2: ") and stderr.contains(advice)
+}
+
+test "in the two years after prints no timeline" with scenarios {
+  phrase = each("in the two years after", "in the six months before", "in the 3 days after")
+  with_tool(() => expect_refused(phrase, "at most"))
+}
