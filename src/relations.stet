@@ -42,8 +42,15 @@ fn Pair.exactly(self, scale: Scale, distance: Int) -> List<Constraint> {
   [@at_least(scale, distance), @at_most(scale, distance)]
 }
 
+// These phrases have the same meaning with "in" or "on" in front.
+spec fn takes_a_preposition(words: [Str]) -> Bool {
+  words is ["before" | "after"] | [_, "before" | "after"] | ["same", _, "as"]
+}
+
 // Reads the words between two events, as in [event] two years before [other].
 pub fn read_relation(event: Event, words: [Str], other: Event) -> List<Constraint> {
+  claim if succeeds and words is ["in" | "on", ..] { takes_a_preposition(words[1..]) }
+
   from_other = Pair { first: other, second: event }
   match words {
     ["at", "age", .., "from"] => return age(from_other, read_amount(words[2..words.size - 1]))
