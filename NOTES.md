@@ -28,6 +28,7 @@ None.
 13. Dates joined by `or` allow just the days that are in one of them. A day between them is ruled out,
     though the event's one range may run across it.
 14. Where the clues agree, the order in which a clue gives its dates changes no range.
+15. A phrase that README.md refuses never yields a timeline.
 
 ## Other rules
 The owner has settled these:

@@ -64,6 +64,12 @@ A number can also be `2 to 4`, `two or three`, `at least 2` or `at most 4`. Spri
 summer is June to August, fall or autumn is September to November, and winter is December to
 February.
 
+These relations are bad lines, since each can be read in two ways:
+
+| In place of | Write |
+|-|-|
+| `in the two years after [other]`, or `in` or `on` before any count of days, weeks, months or years | `at most two years after [other]` for any time within them, or else `two years after [other]` |
+
 Dates joined by `or` are one clue, which says that one of them is right. They can only follow `in` or
 `on`, and may come in any order, overlap or repeat. Each needs its own whole year, so
 `in October or November 1952` is a bad line. `in 1952 or 1954` is shown as one range, from 1952 to 1954,

@@ -185,3 +185,18 @@ test "a mark has to follow a whole clue and a space, and end the line" {
 
   expect complaints("A: {statement}").size == 1
 }
+
+test "no count may follow in or on, however it's written" {
+  calendar = Calendar.load(1952, 1952)
+  start = each("in", "on", "in the", "On The")
+  count = each("a", "2", "two or three", "2 to 4", "at least 2", "at most 2")
+  for unit in ["day", "days", "week", "weeks", "month", "months", "year", "Years"] {
+    for direction in ["before", "after"] {
+      expect read_archive(
+        calendar,
+        "A: [x] {start} {count} {unit} {direction} [y]",
+      ) fails BadLines { lines: [BadLine { line: 1, message: RelationProblem.in_a_count.message }] }
+      expect read_archive(calendar, "A: [x] {count} {unit} {direction} [y]").clues.size == 1
+    }
+  }
+}

@@ -8,6 +8,7 @@ pub table RelationProblem | message: Str {
   unknown_phrase          | "expected a relation, such as before, 2 years after or at age 7 from"
   not_a_number            | "expected a whole number, no larger than the count of days in the calendar"
   backward                | "the range runs backward"
+  in_a_count              | `"in" or "on" can't come before a count, so write "at most 2 years after" for any time within it, or else "2 years after"`
 }
 
 // No interval can be longer than the days in the years 1 to 9999.
@@ -24,6 +25,8 @@ table Unit | scale: Scale | size: Int            | whole: Scale? {
   month    | :slots       | slots_per_month      | :months
   year     | :slots       | 12 * slots_per_month | :years_from(1)
 }
+
+fn unit_named(word: Str) -> Unit? { Unit.from_name(word.trim_suffix("s")) }
 
 type Direction = before | after
 
@@ -54,6 +57,8 @@ pub fn read_relation(event: Event, words: [Str], other: Event) -> List<Constrain
   from_other = Pair { first: other, second: event }
   match words {
     ["at", "age", .., "from"] => return age(from_other, read_amount(words[2..words.size - 1]))
+    ["in" | "on", _, .., unit, "before" | "after"] if unit_named(unit) is not none =>
+      fail RelationProblem.in_a_count
     ["in" | "on", ..] => return read_order(event, words[1..], other)
     else => read_order(event, words, other)
   }
@@ -75,8 +80,7 @@ fn read_order(event: Event, words: [Str], other: Event) -> List<Constraint> {
     [_] => [pair.at_least(:days, 1)]
     [name, _] => adjacent(pair, event, name, direction)
     else => {
-      unit_word = words[words.size - 2].trim_suffix("s")
-      unit = Unit.from_name(unit_word) else fail RelationProblem.unknown_phrase
+      unit = unit_named(words[words.size - 2]) else fail RelationProblem.unknown_phrase
       interval(pair, read_amount(words[..words.size - 2]), unit)
     }
   }
