@@ -152,3 +152,56 @@ test "in the two years after prints no timeline" with scenarios {
   phrase = each("in the two years after", "in the six months before", "in the 3 days after")
   with_tool(() => expect_refused(phrase, "at most"))
 }
+
+test "a phrase that may mean sooner than it's read prints no timeline" with scenarios {
+  (phrase, advice) = each(("in the year after", "at most"), ("in October, after", "two clues"))
+  with_tool(() => expect_refused(phrase, advice))
+}
+
+test "phrases like those keep their meanings" with scenarios {
+  input = """
+    Star: [the mill closed] on 17 October 1952
+    \u{c}Agnes: [we moved] at most two years after [the mill closed]
+    Bob: [the flood] in the spring\u{b}after [the mill closed]
+    Cy: [the meeting] on the day after [the mill closed]
+    Di: [the fire] the year after [the mill closed]
+    Ed: [the dance] in the same year as [the mill closed]
+    Flo: [the wedding] on June 5, 1954
+    """
+  with_tool(() => {
+    expect run_command("", input: input) == CommandResult {
+      stdout: """
+        TIMELINE
+
+        1952-01-01 to 1952-12-31: the dance
+            both      line 1, Star: [the mill closed] on 17 October 1952
+                      line 6, Ed: [the dance] in the same year as [the mill closed]
+
+        1952-10-17: the mill closed
+            both      line 1, Star: [the mill closed] on 17 October 1952
+
+        1952-10-17 to 1955-10-16: we moved
+            both      line 1, Star: [the mill closed] on 17 October 1952
+                      line 2, Agnes: [we moved] at most two years after [the mill closed]
+
+        1952-10-18: the meeting
+            both      line 1, Star: [the mill closed] on 17 October 1952
+                      line 4, Cy: [the meeting] on the day after [the mill closed]
+
+        1953-01-01 to 1953-12-31: the fire
+            both      line 1, Star: [the mill closed] on 17 October 1952
+                      line 5, Di: [the fire] the year after [the mill closed]
+
+        1953-03-01 to 1953-05-31: the flood
+            both      line 1, Star: [the mill closed] on 17 October 1952
+                      line 3, Bob: [the flood] in the spring after [the mill closed]
+
+        1954-06-05: the wedding
+            both      line 7, Flo: [the wedding] on June 5, 1954
+
+        No conflicts.
+
+        """,
+    }
+  })
+}
