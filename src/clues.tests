@@ -200,3 +200,30 @@ test "no count may follow in or on, however it's written" {
     }
   }
 }
+
+// Returns none if the line is refused.
+fn meaning_of(calendar: Calendar, line: Str) -> List<Constraint>? {
+  archive = read_archive(calendar, line) catch _ { return none }
+  archive.clues[0].meaning
+}
+
+test "a comma is ignored anywhere in a relation, except where it could split the clue in two" {
+  calendar = Calendar.load(1952, 1952)
+  start = each(
+    "in October",
+    "in the fall",
+    "on the Sunday",
+    "the year",
+    "on the day",
+    "two or three weeks",
+    "at most a month",
+  )
+  words = "{start} {each("before", "After")}".words().map(word => copy word)
+  plain = meaning_of(calendar, "A: [x] {words.join(" ")} [y]")
+  expect plain is not none
+  for at in 1..=words.size {
+    line = "A: [x] {words[..at].join(" ")}, {words[at..].join(" ")} [y]"
+    expect (line, meaning_of(calendar, line))
+      == (line, if at == words.size - 1 { none } else { plain })
+  }
+}

@@ -47,7 +47,12 @@ fn Pair.exactly(self, scale: Scale, distance: Int) -> List<Constraint> {
 
 // These phrases have the same meaning with "in" or "on" in front.
 spec fn takes_a_preposition(words: [Str]) -> Bool {
-  words is ["before" | "after"] | [_, "before" | "after"] | ["same", _, "as"]
+  match words {
+    ["before" | "after"] | ["same", _, "as"] => true
+    [name, "before" | "after"] =>
+      name == "day" or months_named(name) is not none or weekday_named(name) is not none
+    else => false
+  }
 }
 
 // Reads the words between two events, as in [event] two years before [other].
