@@ -59,7 +59,8 @@ And these are the program's own:
   quotation mark is straight or curly. Accents count. A misspelled name is a new event.
 - Characters that can't be seen, such as soft hyphens, joiners and byte-order marks, are ignored and
   aren't printed.
-- "The", "of" and commas after words are ignored in a phrase. Numbers up to twelve may be words.
+- "The", "of" and commas after words are ignored in a phrase, apart from the comma that README.md
+  refuses. Numbers up to twelve may be words.
 - A soft line break or a page break counts as a space. In the middle of a comment it makes a bad
   line, since it could hide a clue.
 - If any line is bad, all the bad lines are reported and no timeline is printed.

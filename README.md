@@ -69,6 +69,11 @@ These relations are bad lines, since each can be read in two ways:
 | In place of | Write |
 |-|-|
 | `in the two years after [other]`, or `in` or `on` before any count of days, weeks, months or years | `at most two years after [other]` for any time within them, or else `two years after [other]` |
+| `in the year after [other]`, and likewise with `on`, `month` or `before` | `at most a year after [other]` for any time within one, or `the year after [other]` for the next on the calendar |
+| `in October, after [other]`, or any comma just before the `before` or `after` | two clues, `in October` and `after [other]`, if it may be that same October, or else the phrase without its comma |
+
+The first two are refused with or without `the`. `in the spring after`, `on the day after` and
+`in the same year as` are all good, and so are commas in dates.
 
 Dates joined by `or` are one clue, which says that one of them is right. They can only follow `in` or
 `on`, and may come in any order, overlap or repeat. Each needs its own whole year, so

@@ -101,6 +101,11 @@ fn phrase_words(phrase: Str) -> List<Str> {
   phrase.words().map(word => word.trim_suffix(",")).filter(word => word is not "the" | "of")
 }
 
+// The phrase ends as "in October, after" does.
+fn has_pause(phrase: Str) -> Bool {
+  phrase.split(',').list()[1..].any(rest => phrase_words(rest) is ["before" | "after"])
+}
+
 const mark = " (documented)"
 
 // Returns none if the statement doesn't end with the mark.
@@ -136,7 +141,7 @@ fn read_clue(calendar: Calendar, edit names: Names, line: Int, text: Str) -> Clu
   words = phrase_words(lower_case)
   meaning = match other {
     none => read_dating(calendar, event, words)
-    some(related) => read_relation(event, words, related)
+    some(related) => read_relation(event, words, related, has_pause(lower_case))
   }
 
   phrase = words.join(" ")

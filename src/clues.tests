@@ -227,3 +227,14 @@ test "a comma is ignored anywhere in a relation, except where it could split the
       == (line, if at == words.size - 1 { none } else { plain })
   }
 }
+
+test "the year or the month may not follow in or on" {
+  phrase = "{each("in", "on", "In The", "on the")} {each("year", "Month", "year,")}"
+  expect complaints("A: [x] {phrase} {each("before", "after")} [y]")
+    == [(1, RelationProblem.in_the_unit.message)]
+}
+
+test "a comma before after is explained, however it's spaced and whatever it follows" {
+  phrase = each("in May,after", "in May , after", "in May, after,", "in 1952, after", ", after")
+  expect complaints("A: [x] {phrase} [y]") == [(1, RelationProblem.comma.message)]
+}

@@ -9,6 +9,8 @@ pub table RelationProblem | message: Str {
   not_a_number            | "expected a whole number, no larger than the count of days in the calendar"
   backward                | "the range runs backward"
   in_a_count              | `"in" or "on" can't come before a count, so write "at most 2 years after" for any time within it, or else "2 years after"`
+  in_the_unit             | `"in the year" or "in the month" can be read in two ways, so write "at most a year after" for any time within one, or "the year after" for the next on the calendar`
+  comma                   | `a comma just before "before" or "after" can be read in two ways, so leave it out, or write two clues, such as "[a] in October" and "[a] after [b]"`
 }
 
 // No interval can be longer than the days in the years 1 to 9999.
@@ -55,15 +57,24 @@ spec fn takes_a_preposition(words: [Str]) -> Bool {
   }
 }
 
-// Reads the words between two events, as in [event] two years before [other].
-pub fn read_relation(event: Event, words: [Str], other: Event) -> List<Constraint> {
+// Reads the words between two events, as in [event] two years before [other]. `has_pause` says that
+// a comma was typed just before a last word of "before" or "after".
+pub fn read_relation(
+  event: Event,
+  words: [Str],
+  other: Event,
+  has_pause: Bool = false,
+) -> List<Constraint> {
   claim if succeeds and words is ["in" | "on", ..] { takes_a_preposition(words[1..]) }
+  claim if has_pause { fails }
 
   from_other = Pair { first: other, second: event }
   match words {
-    ["at", "age", .., "from"] => return age(from_other, read_amount(words[2..words.size - 1]))
     ["in" | "on", _, .., unit, "before" | "after"] if unit_named(unit) is not none =>
       fail RelationProblem.in_a_count
+    ["in" | "on", "year" | "month", "before" | "after"] => fail RelationProblem.in_the_unit
+    _ if has_pause => fail RelationProblem.comma
+    ["at", "age", .., "from"] => return age(from_other, read_amount(words[2..words.size - 1]))
     ["in" | "on", ..] => return read_order(event, words[1..], other)
     else => read_order(event, words, other)
   }
