@@ -205,3 +205,63 @@ test "phrases like those keep their meanings" with scenarios {
     }
   })
 }
+
+test "a missing space doesn't hide a conflict" with scenarios {
+  input = """
+    Ann: [St. Mary's burned] in 1952
+    Bob: [St.Mary's burned] in 1953
+    """
+  with_tool(() => {
+    expect run_command("", input: input) == CommandResult {
+      exit_code: 1,
+      stdout: """
+        TIMELINE
+
+        undated: St. Mary's burned
+            disputed  see conflict 1
+
+        CONFLICTS
+
+        The timeline uses none of the clues below.
+
+        Conflict 1
+            line 1, Ann:                 |  line 2, Bob:
+            [St. Mary's burned] in 1952  |  [St.Mary's burned] in 1953
+
+            Lines 1 and 2 can't both be true.
+
+        """,
+    }
+  })
+}
+
+test "any hyphen makes the same name, but a space between words counts" with scenarios {
+  input = """
+    Ann: [Jean-Paul left] in 1952
+    Bob: [Jean\u{2011}Paul left] in May 1952
+    Cy: [Jean \u{2013} Paul left] on 3 May 1952
+    Di: [Jo Ann left] in 1953
+    Ed: [Joann left] in 1954
+    """
+  with_tool(() => {
+    expect run_command("", input: input) == CommandResult {
+      stdout: """
+        TIMELINE
+
+        1952-05-03: Jean-Paul left
+            both      line 3, Cy: [Jean \u{2013} Paul left] on 3 May 1952
+            also      line 1, Ann: [Jean-Paul left] in 1952
+                      line 2, Bob: [Jean\u{2011}Paul left] in May 1952
+
+        1953-01-01 to 1953-12-31: Jo Ann left
+            both      line 4, Di: [Jo Ann left] in 1953
+
+        1954-01-01 to 1954-12-31: Joann left
+            both      line 5, Ed: [Joann left] in 1954
+
+        No conflicts.
+
+        """,
+    }
+  })
+}
