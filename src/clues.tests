@@ -1,3 +1,5 @@
+import random
+
 fn read(text: [u8]) -> Archive { read_archive(Calendar.load(1950, 1959), text) }
 
 fn complaints(text: [u8]) -> List<(Int, Text)> {
@@ -237,4 +239,62 @@ test "the year or the month may not follow in or on" {
 test "a comma before after is explained, however it's spaced and whatever it follows" {
   phrase = each("in May,after", "in May , after", "in May, after,", "in 1952, after", ", after")
   expect complaints("A: [x] {phrase} [y]") == [(1, RelationProblem.comma.message)]
+}
+
+type Joint = nothing | space | hyphen | full_stop | comma | apostrophe
+type Joints = List<Joint> where it.size <= 3
+
+const hyphens: List<Text> = [
+  "-",
+  "\u{2010}",
+  "\u{2011}",
+  "\u{2012}",
+  "\u{2013}",
+  "\u{2014}",
+  "\u{2015}",
+  "\u{2212}",
+]
+
+const paddings: List<Text> = ["", "", " ", "  ", "\u{a0}", " \u{200b} "]
+
+fn pick(edit rng: random.Rng, choices: [Text]) -> Text { choices[rng.below(choices.size)] }
+
+// Types a name that has these joints between its letters, in any of the ways that should match.
+fn typed_name(edit rng: random.Rng, joints: [Joint]) -> Text {
+  var name = "a"
+  for joint in joints {
+    (left, right) = (pick(edit rng, paddings), pick(edit rng, paddings))
+    name.add(match joint {
+      :nothing => ""
+      :space => "{left} {right}"
+      :hyphen => "{left}{pick(edit rng, hyphens)}{right}"
+      :full_stop => "{left}.{right}"
+      :comma => "{left},{right}"
+      :apostrophe => pick(edit rng, ["'", "’"])
+    })
+
+    name.add(pick(edit rng, ["é", "É"]))
+  }
+
+  name
+}
+
+test "two names match just when they have the same joints, however those are typed" (
+  names: List<Joints>,
+  seed: u32,
+) {
+  var rng = random.new(seed)
+  twice = names + names
+  archive = read(
+    twice
+      .map(joints => "{typed_name(edit rng, joints)}: [{typed_name(edit rng, joints)}] in 1952")
+      .join("\n")
+  )
+
+  for first, one in archive.clues {
+    for second, other in archive.clues {
+      is_same = twice[first] == twice[second]
+      expect (one.event == other.event, one.source == other.source) == (is_same, is_same)
+    }
+  }
 }

@@ -159,6 +159,29 @@ test "how a clue is typed never changes when it's tried" (lines: Lines, seed: u8
   expect in_search_order(archive, ids) == in_search_order(archive_of(calendar, twice), ids)
 }
 
+// Gives some of the narrators and events names that have punctuation, in one of two spellings.
+fn punctuated(line: Line, is_plain: Bool) -> Text {
+  var text = line.text()
+  for (name, plain, other) in [
+    ("ann", "St. Ann", "St .Ann"),
+    ("bob", "St. Bob", "St.Bob"),
+    ("fire", "a-fire", "a \u{2014} fire"),
+    ("move", "a-move", "a - move"),
+    ("mill", "a, mill", "a,mill"),
+  ] {
+    text = text.replace(name, if is_plain { plain } else { other })
+  }
+
+  text
+}
+
+test "retyping a name changes no conflict, nor what's set aside" (lines: Lines, seed: u8) {
+  var rng = random.new(seed)
+  plain = lines.map(line => punctuated(line, true)).join("\n")
+  mixed = lines.map(line => punctuated(line, rng.below(2) == 0)).join("\n")
+  expect findings_in([mixed]) == findings_in([plain])
+}
+
 test "clues that are taken as true are never members of a conflict" {
   calendar = sample_calendar()
   archive = read_archive(calendar, "Ann: [a] in 1952\nBob: [a] in 1953\nCy: [a] in May 1952")
