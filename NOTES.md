@@ -29,6 +29,7 @@ None.
     though the event's one range may run across it.
 14. Where the clues agree, the order in which a clue gives its dates changes no range.
 15. A phrase that README.md refuses never yields a timeline.
+16. Retyping a name in a way that matches changes no range and no conflict.
 
 ## Other rules
 The owner has settled these:
@@ -55,8 +56,6 @@ And these are the program's own:
 - An event can't be dated from itself.
 - Parentheses after a source have to be closed, and no word may follow them. So `Ann (Roy) Hill` is
   refused, since `Hill` could belong to the name or to the citation.
-- Names of events and sources match whatever their case and spacing, and whether an apostrophe or a
-  quotation mark is straight or curly. Accents count. A misspelled name is a new event.
 - Characters that can't be seen, such as soft hyphens, joiners and byte-order marks, are ignored and
   aren't printed.
 - "The", "of" and commas after words are ignored in a phrase, apart from the comma that README.md

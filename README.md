@@ -44,6 +44,12 @@ square brackets, and the same name always means the same event, whoever says it.
 tell two narrators apart, so write a maiden name without them. A line that begins with `#` is a
 comment.
 
+Names of events and of sources match whatever their capitals, and whether apostrophes and quotation
+marks are straight or curly. Every hyphen or dash from U+2010 to U+2015, and the minus sign U+2212,
+counts as a plain hyphen. Spaces beside a hyphen, a full stop or a comma are ignored, so `St.Mary's` is
+`St. Mary's`. Other spaces between words count, though not how many, so `Jo Ann` isn't `Joann`. Accents
+count too, and a misspelled name is a new one. An event is headed as it was first typed.
+
 | `[event]` and then | Means |
 |-|-|
 | `on 1952-10-17`, `on 17 October 1952`, `on October 17, 1952` | that day |

@@ -51,14 +51,27 @@ fn tidy(text: Str) -> Text {
 }
 
 table straightened(c: Char) -> Char {
-  '‘' or '’' or '\u{2bc}' => '\''
-  '“' or '”'              => '"'
-  else                    => c
+  '‘' or '’' or '\u{2bc}'               => '\''
+  '“' or '”'                            => '"'
+  '\u{2010}'..='\u{2015}' or '\u{2212}' => '-'
+  else                                  => c
 }
 
-// Word processors curl apostrophes and quotation marks, which mustn't turn one name into two.
+// A space beside one of these doesn't count in a name.
+fn joins_words(c: Char) -> Bool { c is '-' | '.' | ',' }
+
+// Word processors curl quotation marks and have many hyphens, and typists differ on spaces around
+// punctuation. None of that may turn one name into two.
 fn key_of(name: Str) -> Text {
-  Text.from_chars(unicode.name_key(name).chars.map(straightened))
+  var key = "", last = ' '
+  for c in unicode.name_key(name).chars.map(straightened) {
+    if c == ' ' and joins_words(last) { continue }
+    if last == ' ' and joins_words(c) { _ = key.pop() }
+    key.push_char(c)
+    last = c
+  }
+
+  key
 }
 
 // The names of the events so far, and the event that each key stands for.
