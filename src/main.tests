@@ -265,3 +265,11 @@ test "any hyphen makes the same name, but a space between words counts" with sce
     }
   })
 }
+
+test "a soft line break doesn't swallow a bad line" with scenarios {
+  with_tool(() => {
+    ran = run_command("", input: "Ann: we moved in 1953\u{b}Bob: [we moved] in 1952\n")
+    expect (ran.exit_code, ran.stdout) == (2, "")
+    expect ran.stderr.starts_with("recollect: line 1: a soft line break")
+  })
+}
