@@ -203,9 +203,12 @@ test "no count may follow in or on, however it's written" {
   }
 }
 
-// Returns none if the line is refused.
+fn archive_if_good(calendar: Calendar, line: Str) -> Archive? {
+  read_archive(calendar, line) catch _ { return none }
+}
+
 fn meaning_of(calendar: Calendar, line: Str) -> List<Constraint>? {
-  archive = read_archive(calendar, line) catch _ { return none }
+  archive = try archive_if_good(calendar, line)
   archive.clues[0].meaning
 }
 
@@ -295,6 +298,31 @@ test "two names match just when they have the same joints, however those are typ
     for second, other in archive.clues {
       is_same = twice[first] == twice[second]
       expect (one.event == other.event, one.source == other.source) == (is_same, is_same)
+    }
+  }
+}
+
+const soft_breaks: List<Text> = ["\u{b}", "\u{c}", "\u{85}", "\u{2028}", "\u{2029}"]
+
+test "two lines that look separate are never read as one clue" {
+  calendar = Calendar.load(1952, 1952)
+  first = each("Ann: x in 1953", "Tape 1", "Ann:", "(p. 2)", "# Ann", "Ann: [x] in 1952", "[x")
+  second = each("Bob: [x] in 1952", "Bob (1:30): [x] after [y]", ": [x] in 1952")
+  for soft in soft_breaks {
+    expect archive_if_good(calendar, "{first}{soft}{second}") is none
+  }
+}
+
+test "a soft break is refused inside a source or its citation, and is a space anywhere else" {
+  calendar = Calendar.load(1952, 1952)
+  (lead, credit) = (each("", " ", "\u{200b} \u{feff}"), "Ann Roy (tape 1, 12:40) ")
+  line = "{lead}{credit}: [x: y] the day after [z] (documented) "
+  for at in 0..=line.size {
+    (before, after) = (line.bytes[..at].utf8() else continue, line[at..])
+    is_in_credit = lead.size < at <= lead.size + credit.size
+    expected = if is_in_credit { none } else { archive_if_good(calendar, "{before} {after}") }
+    for soft in soft_breaks {
+      expect (at, archive_if_good(calendar, "{before}{soft}{after}")) == (at, expected)
     }
   }
 }
