@@ -60,8 +60,6 @@ And these are the program's own:
   aren't printed.
 - "The", "of" and commas after words are ignored in a phrase, apart from the comma that README.md
   refuses. Numbers up to twelve may be words.
-- A soft line break or a page break counts as a space. In the middle of a comment it makes a bad
-  line, since it could hide a clue.
 - If any line is bad, all the bad lines are reported and no timeline is printed.
 - A side of a range is open unless some date limits it, directly or through other events.
 - A bound that's counted from the start or the end of the calendar says so, above its clues.

@@ -44,6 +44,10 @@ square brackets, and the same name always means the same event, whoever says it.
 tell two narrators apart, so write a maiden name without them. A line that begins with `#` is a
 comment.
 
+A word processor's soft line break or page break doesn't end a line. It makes a bad line in the middle
+of a comment, or between the start of a source's name and the colon before the first `[`, since it
+could hide another line there. Anywhere else it counts as a space.
+
 Names of events and of sources match whatever their capitals, and whether apostrophes and quotation
 marks are straight or curly. Every hyphen or dash from U+2010 to U+2015, and the minus sign U+2212,
 counts as a plain hyphen. Spaces beside a hyphen, a full stop or a comma are ignored, so `St.Mary's` is

@@ -41,6 +41,7 @@ table LineProblem | message: Str {
   same_event      | "an event can't be dated from itself"
   two_marks       | "a clue can only be marked (documented) once"
   hidden_line     | "a soft line break or a page break doesn't end a comment, so use a plain new line"
+  broken_credit   | "a soft line break or a page break can't be in a source or its citation, so use a plain new line or a space"
 }
 
 // Makes typed text safe to print, with one space between its words. Pasted text brings characters
@@ -163,8 +164,21 @@ fn read_clue(calendar: Calendar, edit names: Names, line: Int, text: Str) -> Clu
 }
 
 // Word processors show these characters as line breaks, but other editors don't count them.
-fn looks_like_several_lines(line: Str) -> Bool {
-  unicode.trim(line).chars.any(c => c is '\u{b}' | '\u{c}' | '\u{85}' | '\u{2028}' | '\u{2029}')
+fn is_soft_break(c: Char) -> Bool { c is '\u{b}' | '\u{c}' | '\u{85}' | '\u{2028}' | '\u{2029}' }
+
+fn looks_like_several_lines(line: Str) -> Bool { unicode.trim(line).chars.any(is_soft_break) }
+
+// A source may be any text, so it would take in a whole line that has no [event].
+fn has_broken_credit(line: Str) -> Bool {
+  (head, some(_)) = line.cut('[') else return false
+  (credit, some(_)) = head.cut_last(':') else return false
+  var has_begun = false
+  for c in credit.chars {
+    if has_begun and is_soft_break(c) { return true }
+    has_begun = has_begun or not (c.is_space() or unicode.is_default_ignorable(c))
+  }
+
+  false
 }
 
 fn is_blank_or_comment(line: [u8]) -> Bool {
@@ -196,6 +210,7 @@ pub fn read_archive(calendar: Calendar, contents: [u8]) -> Archive {
       if text.starts_with("#") {
         if looks_like_several_lines(typed) { fail LineProblem.hidden_line }
       } else if not text.is_empty() {
+        if has_broken_credit(typed) { fail LineProblem.broken_credit }
         clues.push(read_clue(calendar, edit names, line, text))
       }
     } catch problem {
