@@ -3,14 +3,13 @@
 import hashlib
 import random
 import re
-import subprocess
 import sys
 from concurrent.futures import ThreadPoolExecutor
 from pathlib import Path
 
 sys.dont_write_bytecode = True
 sys.path.insert(0, str(Path(__file__).resolve().parents[1] / "test"))
-from large import check_ranges, invent, with_register_marked
+from large import check_named, check_ranges, invent, run_mistyped, with_register_marked
 
 # The SHA-256 of the report when each of these lines has `before` for `after`, less the lines that say where to look.
 KNOWN_REPORTS = {
@@ -26,23 +25,6 @@ SLIPS = {
     "count": (r"(?<=age )\d\d|\d\d(?= years)", lambda meant: meant[0]),
     "event": (r"(?<=event )\d{4}", lambda meant: str(int(meant[1:]))),
 }
-
-
-def run_mistyped(lines, line, mistyped, seconds):
-    """The limit is on processor time, so that it doesn't matter what else the machine is doing."""
-    text = "\n".join(lines[:line - 1] + [mistyped] + lines[line:])
-    done = subprocess.run(f'ulimit -t {seconds}; exec "$PROGRAM"', shell=True, input=text, capture_output=True, text=True)
-    assert done.returncode >= 0, f"killed, with a limit of {seconds} s, for line {line}, {mistyped}"
-    expected_code = 0 if done.stdout.endswith("\nNo conflicts.\n") else 1
-    assert (done.returncode, done.stderr) == (expected_code, ""), (mistyped, done.returncode, done.stderr)
-    return done.stdout
-
-
-def check_named(report, line):
-    """Returns the rest of the report."""
-    hint = re.search(r"(?<=\nConflict 1\n)    Without (.*), the other clues .*\n.*\n\n", report)
-    assert hint and str(line) in re.findall(r"\d+", hint[1]), f"line {line} isn't named"
-    return report.replace(hint[0], "", 1)
 
 
 def check_known(line):

@@ -51,6 +51,23 @@ def run(lines, expected_code):
     return done.stdout
 
 
+def run_mistyped(lines, line, mistyped, seconds):
+    """The limit is on processor time, so that it doesn't matter what else the machine is doing."""
+    text = "\n".join(lines[:line - 1] + [mistyped] + lines[line:])
+    done = subprocess.run(f'ulimit -t {seconds}; exec "$PROGRAM"', shell=True, input=text, capture_output=True, text=True)
+    assert done.returncode >= 0, f"killed, with a limit of {seconds} s, for line {line}, {mistyped}"
+    expected_code = 0 if done.stdout.endswith("\nNo conflicts.\n") else 1
+    assert (done.returncode, done.stderr) == (expected_code, ""), (mistyped, done.returncode, done.stderr)
+    return done.stdout
+
+
+def check_named(report, line):
+    """Returns the rest of the report."""
+    hint = re.search(r"(?<=\nConflict 1\n)    Without (.*), the other clues .*\n.*\n\n", report)
+    assert hint and str(line) in re.findall(r"\d+", hint[1]), f"line {line} isn't named"
+    return report.replace(hint[0], "", 1)
+
+
 def headings_in(report):
     return re.findall(r"^(\S.*): event (\d+)$", report, re.MULTILINE)
 
