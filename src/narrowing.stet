@@ -5,6 +5,7 @@
 // themselves a solution, so they can't be narrowed further. This works because no scale runs
 // backward: moving one event inward never calls for another to move out.
 import ./calendar { Calendar, Day }
+import ./circles { is_impossible_circle }
 import ./constraints { Constraint, Event, Gap, Pattern, are_in, is_about, is_solution, meets }
 
 pub type Side = earliest | latest
@@ -283,6 +284,27 @@ fn next_steps(side: Side, constraints: [Constraint], trail: [Size]) -> List<Int>
   next
 }
 
+// Most circles settle in fewer laps than this, and needn't be checked. It only affects the speed.
+const suspicious_laps = 20
+
+// Fails if these steps of a trail are found to be an impossible circle.
+fn check_circle(
+  calendar: Calendar,
+  side: Side,
+  event_count: Size,
+  constraints: [Constraint],
+  steps: [Size],
+) {
+  claim if fails e { contradict(calendar, event_count, constraints, e.reasons) }
+  claim if fails { is_impossible(calendar, event_count, constraints) }
+
+  // The latest side follows each gap backward.
+  reasons = if side is :earliest { copy steps } else { steps.reversed() }
+  if is_impossible_circle(calendar, event_count, reasons.map(at => constraints[at])) {
+    fail Contradiction { reasons }
+  }
+}
+
 pub fn narrow(
   calendar: Calendar,
   side: Side,
@@ -326,14 +348,21 @@ pub fn narrow(
 
     // Constraints that contradict each other in a circle can chase an event across the whole
     // calendar, a day at a time. So retrace those behind the last move, and settle each circle on
-    // the way before moving the events that follow it.
+    // the way before moving the events that follow it. One that's slow to settle is checked.
     trail = copy bounds.reasons[moved]
     after_move = next_steps(side, constraints, trail)
-    var step = 0
+    var step = 0, laps = List.filled(trail.size, 0)
     while step < trail.size {
       decreases (room_left(calendar, side, bounds.days), trail.size - step)
 
       has_moved = bounds.mend(calendar, side, constraints, trail[step]) is not none
+      if has_moved and after_move[step] < step {
+        laps[step] += 1
+        if laps[step] == suspicious_laps {
+          check_circle(calendar, side, event_count, constraints, trail[after_move[step]..step + 1])
+        }
+      }
+
       step = if has_moved { after_move[step] } else { step + 1 }
     }
   }
