@@ -217,5 +217,5 @@ These are only tested:
   run it by itself, as `PROGRAM=tmp/recollect slow/slips.py`.
 - That the program doesn't crash. The proofs are about the runs that don't.
 
-Each run checks that Python's months have 28 to 31 days and that their weekdays follow on. That
-they're the right months is tested, for every year.
+Each run checks that Python's months have 28 to 31 days, that their weekdays follow on, and that they
+repeat every 400 years. That they're the right months is tested, for every year.

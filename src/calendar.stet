@@ -11,10 +11,17 @@ pub data Span { first: Day, last: Day }
 // date a month later, even if that month has no such date.
 pub const slots_per_month = 31
 
+// The calendar repeats every 400 years, weekdays and all.
+pub const days_per_cycle = 146_097
+const slots_per_cycle = 400 * 12 * slots_per_month
+
 pub type Calendar { first_year: Year, first_weekday: Weekday, slots: List<u32> }
   claim @slots.size > 0
   claim every later in 0..@slots.size {
     every earlier in 0..later { @slots[earlier] < @slots[later] }
+  }
+  claim every day in days_per_cycle..@slots.size {
+    @slots[day] == @slots[day - days_per_cycle] + slots_per_cycle
   }
 
 // Python's months were too few or too many, or their weekdays didn't agree with their lengths.
@@ -32,6 +39,10 @@ pub fn Calendar.load(first_year: Year = 1, last_year: Year = 9999) -> Calendar {
   for month, length in lengths {
     if first_weekdays[month] != (first_weekday + slots.size) % 7 { fail BadAlmanac {} }
     for date in 0..length { slots.push(u32(month * slots_per_month + date)) }
+  }
+
+  for day in days_per_cycle..slots.size {
+    if slots[day] != slots[day - days_per_cycle] + slots_per_cycle { fail BadAlmanac {} }
   }
 
   Calendar { first_year, first_weekday, slots }

@@ -34,3 +34,14 @@ test "an answer from Python that doesn't add up is refused" {
   )
   expect Calendar.load(1952, 1952) fails BadAlmanac {}
 }
+
+test "months that don't repeat after 400 years are refused" {
+  Months { first_weekdays, lengths } = Almanac.months(1600, 2000)
+  var altered = copy lengths
+  altered[altered.size - 2] += 1  // The last November takes a day from December.
+  altered[altered.size - 1] -= 1
+  var weekdays = copy first_weekdays
+  weekdays[weekdays.size - 1] = (weekdays[weekdays.size - 1] + 1) % 7
+  Almanac.months.answer_next(Months { first_weekdays: weekdays, lengths: altered })
+  expect Calendar.load(1600, 2000) fails BadAlmanac {}
+}

@@ -1,8 +1,8 @@
 // Tells when constraints that run in a circle can't all be met. Narrowing would find that out too,
 // but only by chasing their events to the end of the calendar, perhaps a day at a time.
-import ./calendar { Calendar, Day }
-import ./constraints { Constraint, Event, Gap, Scale, is_solution, meets }
-import ./narrowing { is_impossible }
+import ./calendar { Calendar, Day, days_per_cycle }
+import ./constraints { Constraint, Event, Gap, Scale, are_in, is_about, is_solution, meets }
+import ./narrowing { is_impossible, leave_room, moved_by, nearest_day, room_left }
 
 // Returns the least that the gap's `to` is ahead of its `from` on any scale, or none if it may be
 // behind by an amount that's given on another.
@@ -55,12 +55,91 @@ fn overtakes_itself(start: Event, gaps: [Gap], scale: Scale) -> Bool {
   false
 }
 
-// Each gap should start where the last one ended. If this returns false, the circle may still be
-// impossible.
+// The constraint names no date, so it means the same 400 years earlier.
+fn repeats(constraint: Constraint) -> Bool { constraint is :falls_on(_, _) | :gap(_) }
+
+fn is_past_first_cycle(days: [Day], constraint: Constraint) -> Bool {
+  days[moved_by(constraint, :earliest)] >= days_per_cycle
+    and days[moved_by(constraint, :latest)] >= days_per_cycle
+}
+
+// A solution past the first 400 years would give another one 400 years earlier, and so on forever.
+proof fn no_solution_is_first(
+  calendar: Calendar,
+  circle: [Constraint],
+  bounds: [Day],
+  dates: [Day],
+) {
+  require not circle.is_empty() and dates.size == bounds.size
+  require leave_room(calendar, :earliest, bounds, circle)
+  require every constraint in circle {
+    is_about(constraint, bounds.size)
+      and repeats(constraint)
+      and is_past_first_cycle(bounds, constraint)
+  }
+
+  claim not is_solution(calendar, dates, circle)
+  decreases dates[moved_by(circle[0], :earliest)]
+
+  if is_solution(calendar, dates, circle) {
+    earlier = dates.map(day => Day(if day >= days_per_cycle { day - days_per_cycle } else { day }))
+    prove every constraint in circle { meets(calendar, earlier, constraint) }
+    no_solution_is_first(calendar, circle, bounds, earlier)
+  }
+}
+
+// Chases the circle from the start of the calendar. Since the calendar repeats every 400 years, one
+// that doesn't settle in those never will.
+fn never_settles(calendar: Calendar, event_count: Size, circle: [Constraint]) -> Bool {
+  proved require every constraint in circle { repeats(constraint) }
+  claim result == is_impossible(calendar, event_count, circle)
+
+  var days = List.filled(event_count, Day(0))
+  loop {
+    decreases room_left(calendar, :earliest, days)
+    invariant days.size == event_count
+      and are_in(calendar, days)
+      and leave_room(calendar, :earliest, days, circle)
+
+    spec lap_start = days
+    var has_moved = false
+    for done, constraint in circle {
+      invariant days.size == event_count
+        and are_in(calendar, days)
+        and leave_room(calendar, :earliest, days, circle)
+      invariant if has_moved {
+        room_left(calendar, :earliest, days) < room_left(calendar, :earliest, lap_start)
+      } else {
+        days == lap_start and every at in 0..done { meets(calendar, days, circle[at]) }
+      }
+
+      if constraint.holds(calendar, days) { continue }
+      day = nearest_day(calendar, :earliest, days, constraint) else return true
+      days[moved_by(constraint, :earliest)] = day
+      has_moved = true
+    }
+
+    if not has_moved { return false }
+    if circle.all(constraint => is_past_first_cycle(days, constraint)) {
+      prove every dates: [Day] {
+        dates.size != event_count or not is_solution(calendar, dates, circle)
+      } by {
+        if dates.size == event_count { no_solution_is_first(calendar, circle, days, dates) }
+      }
+
+      return true
+    }
+  }
+}
+
+// It's quickest if each gap starts where the last one ended. A circle that's only impossible
+// because of a date isn't found.
 pub fn is_impossible_circle(calendar: Calendar, event_count: Size, circle: [Constraint]) -> Bool {
   claim if result { is_impossible(calendar, event_count, circle) }
   claim terminates
 
+  // Adding up is far quicker, but it can't weigh weeks against months.
   gaps = circle.filter_map(constraint => if constraint is :gap(gap) { gap } else { none })
   Set.of(gaps.map(gap => gap.scale)).any(scale => overtakes_itself(gaps[0].from, gaps, scale))
+    or never_settles(calendar, event_count, circle.filter(repeats))
 }

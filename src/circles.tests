@@ -34,3 +34,18 @@ test "a circle that can be met is never called impossible" {
   expect not is_impossible_in(calendar, ["3 years after", "2 years before"])
   expect not is_impossible_in(calendar, ["after", "the same year as"])
 }
+
+test "weeks are weighed against months, and patterns count" {
+  calendar = Calendar.load(1600, 2100)
+  expect is_impossible_in(calendar, ["3 months after", "7 weeks before"])
+  expect not is_impossible_in(calendar, ["3 months after", "8 weeks before"])
+  expect is_impossible_in(calendar, ["the Sunday after", "the Friday after", "4 days before"])
+  expect not is_impossible_in(calendar, ["the Sunday after", "the Friday after", "6 days before"])
+}
+
+test "a circle that can only be met once in a century is possible" {
+  // Seven years have no leap day only around a year such as 1700.
+  calendar = Calendar.load(1600, 2100)
+  expect not is_impossible_in(calendar, ["at age 7 from", "{7 * 365} days before"])
+  expect is_impossible_in(calendar, ["at age 7 from", "{7 * 365 - 1} days before"])
+}

@@ -188,7 +188,7 @@ pub spec fn contradict(
 }
 
 // How many days the bounds could still move, in all. Every move uses some up.
-spec fn room_left(calendar: Calendar, side: Side, bounds: [Day]) -> Int {
+pub spec fn room_left(calendar: Calendar, side: Side, bounds: [Day]) -> Int {
   bounds.sum(day => if side is :earliest { calendar.last_day() - day } else { day })
 }
 
