@@ -155,9 +155,13 @@ still stands until you mend it.
 ## How long it takes
 A project of 50,000 consistent clues takes under a second. Conflicts cost far more, and where events
 are densely linked, one mistake can make a thousand or more. A single `before` typed for `after` has
-taken 1 to 2 seconds among 2,500 clues, 13 to 40 seconds among 10,000, and 47 seconds among 15,000.
-Clues that contradict each other in a circle, such as two narrators on which event came first, add
-roughly a second for each circle.
+taken 1 to 2 seconds among 2,500 clues, 13 to 46 seconds among 10,000, and 47 seconds among 15,000.
+
+Where narrators mostly put events in order, one such slip makes hundreds of circles of clues that
+contradict each other. That has taken half a second among 1,000 clues, 3 seconds among 3,000, and 30
+seconds among 10,000. With intervals in weeks, months and years, the 3,000 took up to 7 seconds, and
+with a weekday for every event, 15. A lone circle, such as two narrators on which event came first,
+adds a few thousandths of a second at most.
 
 Among 10,000 clues, 160 memories that documents rule out took under a second. One slip there took from
 under a second to 35 seconds, depending on what was marked. It's slowest when the slip is in a
@@ -188,8 +192,10 @@ Conflicts:
   are named, and one line is all that's wrong with the file, it's among them.
 - Working out the ranges, the conflicts and the lines to check always ends, though perhaps not soon.
 
-Three things are proved about reading and printing:
+Four things are proved about reading and printing:
 - A file is only accepted if each of its lines became a clue, or is blank or a comment.
+- Once it's split into words, a relation that begins with `in` or `on` is never accepted with a count,
+  or as `in the year after`, `in the month before` and the like.
 - Dates joined by `or`, once read, allow every day that's in one of them and no other, whatever their
   order.
 - Unless the output can't be written, a report is printed to its end, and the exit code says whether
@@ -198,9 +204,10 @@ Three things are proved about reading and printing:
 These are only tested:
 - Splitting a file into lines, recognizing blank lines and comments, and that a good line is accepted.
 - Reading a clue's source, events, dates and mark, and telling when two names are the same.
+- Finding a comma before `before` or `after`, and a soft break in a source or a comment.
 - What each phrase means, which is compared with a second calendar.
-- That these don't change what's set aside: reordering the lines, changing capitals, typing several
-  spaces for one, and renaming events or sources if no phrase is repeated.
+- That these don't change what's set aside: reordering the lines, changing capitals, retyping a name
+  in a way that matches, and renaming events or sources if no phrase is repeated.
 - That a new line that's in no listed conflict widens nothing, even when others conflict.
 - That the same documented clues stand whatever unmarked clues there are, and that adding a memory that
   they rule out changes nothing else that's set aside.
@@ -215,6 +222,8 @@ These are only tested:
 - That one slip among 10,000 clues is reported in under a minute, and that naming lines changes nothing
   else in the report, on the three such files in slow/slips.py. `stet test` leaves that script out, so
   run it by itself, as `PROGRAM=tmp/recollect slow/slips.py`.
+- That one slip among 3,001 clues about order is named within 30 seconds, and likewise among 1,000 with
+  intervals or without dates, in test/circles.py.
 - That the program doesn't crash. The proofs are about the runs that don't.
 
 Each run checks that Python's months have 28 to 31 days, that their weekdays follow on, and that they
