@@ -83,6 +83,8 @@ proof fn no_solution_is_first(
 
   if is_solution(calendar, dates, circle) {
     earlier = dates.map(day => Day(if day >= days_per_cycle { day - days_per_cycle } else { day }))
+
+    // Every scale and pattern repeats with the calendar.
     prove every constraint in circle { meets(calendar, earlier, constraint) }
     no_solution_is_first(calendar, circle, bounds, earlier)
   }
