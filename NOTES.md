@@ -24,7 +24,8 @@ None.
 11. No unmarked clue, however many agree with it, changes which documented clues stand or takes a range
     outside what they alone give.
 12. A file with no marks gets exactly the report that it got before there were marks, as quickly.
-    Likewise for a file with no dates joined by `or`.
+    Likewise for a file with no dates joined by `or`. The refusals in README.md, and its rules for
+    matching names, outrank both.
 13. Dates joined by `or` allow just the days that are in one of them. A day between them is ruled out,
     though the event's one range may run across it.
 14. Where the clues agree, the order in which a clue gives its dates changes no range.
@@ -53,7 +54,7 @@ And these are the program's own:
 - Each date beside an `or` is read by itself, so `in spring 1952 or 1953` allows all of 1953.
 - A comma doesn't stand for `or`, so `in 1951, 1952 or 1953` is a bad line.
 - Someone born on February 29 has a birthday on March 1 in other years.
-- An event can't be dated from itself.
+- An event can't be dated from itself, even under another spelling that matches.
 - Parentheses after a source have to be closed, and no word may follow them. So `Ann (Roy) Hill` is
   refused, since `Hill` could belong to the name or to the citation.
 - Characters that can't be seen, such as soft hyphens, joiners and byte-order marks, are ignored and

@@ -24,7 +24,8 @@ pub type Calendar { first_year: Year, first_weekday: Weekday, slots: List<u32> }
     @slots[day] == @slots[day - days_per_cycle] + slots_per_cycle
   }
 
-// Python's months were too few or too many, or their weekdays didn't agree with their lengths.
+// Python's months were too few or too many, didn't repeat, or had weekdays that didn't agree with
+// their lengths.
 pub type BadAlmanac {}
 
 pub fn Calendar.load(first_year: Year = 1, last_year: Year = 9999) -> Calendar {
