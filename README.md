@@ -160,8 +160,8 @@ taken 1 to 2 seconds among 2,500 clues, 13 to 46 seconds among 10,000, and 47 se
 Where narrators mostly put events in order, one such slip makes hundreds of circles of clues that
 contradict each other. That has taken half a second among 1,000 clues, 3 seconds among 3,000, and 30
 seconds among 10,000. With intervals in weeks, months and years, the 3,000 took up to 7 seconds, and
-with a weekday for every event, 15. A lone circle, such as two narrators on which event came first,
-adds a few thousandths of a second at most.
+with a weekday for every event, 15. A small circle, such as two narrators on which event came first,
+adds a few thousandths of a second.
 
 Among 10,000 clues, 160 memories that documents rule out took under a second. One slip there took from
 under a second to 35 seconds, depending on what was marked. It's slowest when the slip is in a
