@@ -3,6 +3,7 @@
 import random
 import sys
 from collections import Counter
+from concurrent.futures import ThreadPoolExecutor
 
 sys.dont_write_bytecode = True
 from drawn import check, draw, draw_retold
@@ -16,10 +17,12 @@ def draw_marked(rng):
 
 def main(file_count=120, seed=1):
     rng = random.Random(seed)
+    files = [draw_marked(rng) for _ in range(file_count)]
+    counts = [Counter() for _ in files]
+    with ThreadPoolExecutor(3) as pool:
+        found = list(pool.map(check, files, counts))
     seen = Counter()
-    for _ in range(file_count):
-        kinds = Counter()
-        conflicts = check(draw_marked(rng), kinds)
+    for conflicts, kinds in zip(found, counts):
         seen["three lines kept"] += kinds["three lines kept"]
         seen["document under two numbers"] += kinds["document under two numbers"]
         seen["lines named"] += kinds["one line named"] + kinds["several lines named"]
