@@ -1,0 +1,2 @@
+Ann: [a] before 1950
+Bob: [b] in May
