@@ -38,7 +38,8 @@ fn expect_example(name: Str) {
 test "clues are read from the file that's named" with scenarios {
   with_tool(() => {
     expect run_command("mill-town.txt") == reported(example("mill-town.out"))
-    expect run_command("x") == refused([`"x": no such file or folder`])
+    missing = each("x", "missing.txt")
+    expect run_command(missing) == refused(["\"{missing}\": no such file or folder"])
   })
 }
 
@@ -47,11 +48,20 @@ test "no clues make an empty timeline" with scenarios {
 }
 
 test "each phrase gives its range" with scenarios {
-  expect_example("phrases/{each("open-ranges", "like-the-refused")}")
+  name = each("open-ranges", "leap-birthday", "weekdays-and-seasons", "like-the-refused")
+  expect_example("phrases/{name}")
+}
+
+test "a file may have a byte-order mark and Windows line endings" with scenarios {
+  expect_example("phrases/windows-file")
+}
+
+test "clues in a circle conflict, unless some dates can meet them" with scenarios {
+  expect_example("circles/{each("impossible", "rare")}")
 }
 
 test "names match whatever their hyphens, and the spaces beside punctuation" with scenarios {
-  expect_example("names/{each("missing-space", "hyphens")}")
+  expect_example("names/{each("missing-space", "hyphens", "sources")}")
 }
 
 test "a clue may give several dates" with scenarios {
@@ -113,6 +123,7 @@ test "a phrase that can be read in two ways prints advice, and no timeline" with
     ("in the six months before", count_advice),
     ("in the 3 days after", count_advice),
     ("in the year after", unit_advice),
+    ("in the year, after", unit_advice),
     ("in October, after", comma_advice),
   )
 
