@@ -1,6 +1,6 @@
 // Says what it means for clues to agree, and narrows the events by a choice of them.
+import ./archive { Archive, ClueId }
 import ./calendar { Calendar, Day }
-import ./clues { Archive, ClueId }
 import ./constraints { Constraint, are_in, is_solution }
 import ./narrowing { Bounds, Contradiction, Side, allow_all, allows, narrow }
 

@@ -2,7 +2,7 @@
 // or through other events. The others are only limited by the end of the calendar, which isn't
 // worth showing.
 import ./agreement { gather }
-import ./clues { Archive, Clue, ClueId }
+import ./archive { Archive, Clue, ClueId }
 import ./constraints { Constraint, Event, is_about }
 import ./narrowing { Side }
 

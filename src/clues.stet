@@ -6,29 +6,12 @@
 // Either may end with the mark `(documented)`.
 import printf
 import unicode
+import ./archive { Archive, Clue }
 import ./calendar { Calendar }
-import ./constraints { Constraint, Event }
+import ./constraints { Event }
 import ./dates { DateProblem }
 import ./datings { DatingProblem, read_dating }
 import ./relations { RelationProblem, read_relation }
-
-pub data Clue {
-  line: Int,
-  credit: Text,     // the source as it was typed, with any citation
-  source: Text,     // the same for every clue from one narrator or document
-  statement: Text,  // the rest of the line
-  phrase: Text,     // the words of the statement that count, without its events or its mark
-  event: Event,
-  other: Event?,
-  meaning: List<Constraint>,
-  is_documented: Bool,
-}
-
-// Each event's name is as it was first typed, and its key is the same however it's typed.
-pub data Archive { events: List<Text>, event_keys: List<Text>, clues: List<Clue> }
-
-// A clue's position in its Archive.
-pub type ClueId = Size
 
 pub data BadLine { line: Int, message: Text }
 pub data BadLines { lines: List<BadLine> }

@@ -1,4 +1,5 @@
 import random
+import ./constraints { Constraint }
 
 fn read(text: [u8]) -> Archive { read_archive(Calendar.load(1950, 1959), text) }
 

@@ -17,8 +17,8 @@ part conflict_lemmas
 import ./agreement {
   all_clues, are_among, can_agree, fewer_still_agree, narrow_by, satisfy, testimony,
 }
+import ./archive { Archive, ClueId }
 import ./calendar { Calendar, Day }
-import ./clues { Archive, ClueId }
 import ./guesses { Guess }
 
 // Each conflict is a set of clues that can't all be true, though they could without any one of

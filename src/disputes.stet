@@ -2,8 +2,8 @@
 import graph { Graph }
 import unicode
 import unicode/wrapping
+import ./archive { Archive, ClueId }
 import ./calendar { Calendar }
-import ./clues { Archive, ClueId }
 import ./slips { clues_to_check }
 import ./timeline { ranges_from }
 

@@ -3,8 +3,8 @@
 // The search for conflicts asks about a great many sets of clues, each much like the one before.
 // Narrowing dates every event afresh, where a guess usually has only a few to move.
 import ./agreement { can_agree, satisfy }
+import ./archive { Archive, ClueId }
 import ./calendar { Calendar, Day }
-import ./clues { Archive, ClueId }
 import ./constraints { Constraint, Event, are_in, is_about, is_solution }
 import ./narrowing { Side, moved_by, nearest_day }
 

@@ -1,7 +1,7 @@
 // Writes the timeline, with the clues behind each bound, and then the conflicts.
 import ./anchors { gives_a_date }
+import ./archive { Archive, ClueId }
 import ./calendar { Calendar }
-import ./clues { Archive, ClueId }
 import ./conflicts { Findings }
 import ./disputes { Dispute, group_conflicts }
 import ./narrowing { Side }

@@ -1,7 +1,8 @@
 // Generates small files of clues, with so few events and dates that they often interact.
 import random
+import ./archive { Archive }
 import ./calendar { Calendar }
-import ./clues { Archive, read_archive }
+import ./clues { read_archive }
 
 pub type Narrator = ann | bob | cy | di
 pub type Happening = mill | move | fire

@@ -1,7 +1,7 @@
 // Finds where to look for a typing slip, among the clues that are shown under one number.
 import ./agreement { all_clues, are_among, can_agree, fewer_still_agree, narrow_by }
+import ./archive { Archive, Clue, ClueId }
 import ./calendar { Calendar }
-import ./clues { Archive, Clue, ClueId }
 
 // Fewer clues than this are few enough to check them all.
 const min_shown = 10

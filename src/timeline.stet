@@ -5,8 +5,8 @@ import ./agreement {
   all_clues, are_among, can_agree, fewer_still_agree, force, narrow_by, satisfy, testimony,
 }
 import ./anchors { find_anchored, is_anchored }
+import ./archive { Archive, ClueId }
 import ./calendar { Calendar, Day }
-import ./clues { Archive, ClueId }
 import ./conflicts { Findings }
 import ./constraints { Event }
 import ./narrowing { Side, allows }
