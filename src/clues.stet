@@ -11,6 +11,7 @@ import ./calendar { Calendar }
 import ./constraints { Event }
 import ./dates { DateProblem }
 import ./datings { DatingProblem, read_dating }
+import ./names { EventNames, key_of }
 import ./relations { RelationProblem, read_relation }
 
 pub data BadLine { line: Int, message: Text }
@@ -34,43 +35,10 @@ fn tidy(text: Str) -> Text {
   printf.replace_control_chars(unicode.words(visible).join(" "))
 }
 
-table straightened(c: Char) -> Char {
-  '‘' or '’' or '\u{2bc}'               => '\''
-  '“' or '”'                            => '"'
-  '\u{2010}'..='\u{2015}' or '\u{2212}' => '-'
-  else                                  => c
-}
-
-// A space beside one of these doesn't count in a name.
-fn joins_words(c: Char) -> Bool { c is '-' | '.' | ',' }
-
-// Word processors curl quotation marks and have many hyphens, and typists differ on spaces around
-// punctuation. None of that may turn one name into two.
-fn key_of(name: Str) -> Text {
-  var key = "", last = ' '
-  for c in unicode.name_key(name).chars.map(straightened) {
-    if c == ' ' and joins_words(last) { continue }
-    if last == ' ' and joins_words(c) { _ = key.pop() }
-    key.push_char(c)
-    last = c
-  }
-
-  key
-}
-
-// The names of the events so far, and the event that each key stands for.
-type Names { typed: List<Text> = [], by_key: Map<Text, Event> = Map() }
-
-fn Names.event(edit self, name: Str) -> Event {
-  if name.is_blank() { fail LineProblem.bad_brackets }
-  event = @by_key.get_or_insert(key_of(name), @typed.size)
-  if event == @typed.size { @typed.push(name.trim()) }
-  event
-}
-
 // Splits "NAME] REST" at its only closing bracket.
 fn close_bracket(text: Str) -> (Str, Str) {
   [name, rest] = text.split(']').list() else fail LineProblem.bad_brackets
+  if name.is_blank() { fail LineProblem.bad_brackets }
   (name, rest)
 }
 
@@ -111,7 +79,7 @@ fn strip_mark(statement: Str) -> Str? {
   statement[..statement.size - mark.size]
 }
 
-fn read_clue(calendar: Calendar, edit names: Names, line: Int, text: Str) -> Clue {
+fn read_clue(calendar: Calendar, edit names: EventNames, line: Int, text: Str) -> Clue {
   claim if succeeds { result.line == line }
 
   start = text.find('[') else fail LineProblem.bad_brackets
@@ -177,7 +145,7 @@ pub fn read_archive(calendar: Calendar, contents: [u8]) -> Archive {
     }
   }
 
-  var names = Names {}, clues = List<Clue>(), bad_lines = List<BadLine>()
+  var names = EventNames(), clues = List<Clue>(), bad_lines = List<BadLine>()
   lines = split_lines(contents)
   for index, bytes in lines {
     invariant if bad_lines.is_empty() {
@@ -209,7 +177,7 @@ pub fn read_archive(calendar: Calendar, contents: [u8]) -> Archive {
   }
 
   if not bad_lines.is_empty() { fail BadLines { lines: bad_lines } }
-  Archive { events: names.typed, event_keys: names.by_key.keys(), clues }
+  Archive { events: names.typed, event_keys: names.keys(), clues }
 }
 
 // A lone CR ends a line too. Otherwise a file of them that began with a comment would be all

@@ -1,12 +1,5 @@
-import random
 import ./constraints { Constraint }
-
-fn read(text: [u8]) -> Archive { read_archive(Calendar.load(1950, 1959), text) }
-
-fn complaints(text: [u8]) -> List<(Int, Text)> {
-  _ = read(text) catch BadLines(e) { return e.lines.map(bad => (bad.line, bad.message)) }
-  []
-}
+import ./reading { archive_if_good, complaints, read }
 
 test "a clue keeps its line, its source and its words" {
   archive =
@@ -25,12 +18,6 @@ test "a clue keeps its line, its source and its words" {
       is_documented: false,
     },
   ]
-}
-
-test "names match whatever their case, spacing and apostrophes" {
-  archive = read("A: [Hélène's wedding] in 1952\na (p. 2): [ HE\u{301}LÈNE’S \t wedding ] in May")
-  expect archive.events == ["Hélène's wedding"]
-  expect archive.clues[0].source == archive.clues[1].source
 }
 
 test "dates may have commas, and the words the and of" {
@@ -125,11 +112,6 @@ test "a citation may have parentheses inside it, or be in several parts" {
   expect read("{credit}: [x] in 1952").clues[0].source == "ann"
 }
 
-test "names that look the same are one event" {
-  twin = each("fire of ‘52", "fi\u{ad}re of '52", "fire of '52\u{200b}")
-  expect read("A: [fire of '52] in 1952\nB: [{twin}] in 1953").events == ["fire of '52"]
-}
-
 test "a clue stays commented out behind the byte-order mark of a second file" {
   expect read("A: [x] in 1952\n\u{feff}# B: [x] in 1953").clues.size == 1
 }
@@ -145,12 +127,6 @@ test "no invisible character changes how a file is read, wherever it's put" {
       expect read_archive(calendar, "{plain[..at]}{unseen}{plain[at..]}") == expected
     }
   }
-}
-
-test "no way of curling a quotation mark makes a new event or a new source" {
-  (straight, curled) = each(("'", "‘"), ("'", "’"), ("'", "\u{2bc}"), ("\"", "“"), ("\"", "”"))
-  archive = read("A{straight}B: [x{straight}] in 1952\nA{curled}B: [x{curled}] in 1953")
-  expect archive.events.size == 1 and archive.clues[0].source == archive.clues[1].source
 }
 
 test "a mark is kept as it was typed, and changes nothing else about its clue or the next" {
@@ -204,10 +180,6 @@ test "no count may follow in or on, however it's written" {
   }
 }
 
-fn archive_if_good(calendar: Calendar, line: Str) -> Archive? {
-  read_archive(calendar, line) catch _ { return none }
-}
-
 fn meaning_of(calendar: Calendar, line: Str) -> List<Constraint>? {
   archive = try archive_if_good(calendar, line)
   archive.clues[0].meaning
@@ -243,64 +215,6 @@ test "the year or the month may not follow in or on" {
 test "a comma before after is explained, however it's spaced and whatever it follows" {
   phrase = each("in May,after", "in May , after", "in May, after,", "in 1952, after", ", after")
   expect complaints("A: [x] {phrase} [y]") == [(1, RelationProblem.comma.message)]
-}
-
-type Joint = nothing | space | hyphen | full_stop | comma | apostrophe
-type Joints = List<Joint> where it.size <= 3
-
-const hyphens: List<Text> = [
-  "-",
-  "\u{2010}",
-  "\u{2011}",
-  "\u{2012}",
-  "\u{2013}",
-  "\u{2014}",
-  "\u{2015}",
-  "\u{2212}",
-]
-
-const paddings: List<Text> = ["", "", " ", "  ", "\u{a0}", " \u{200b} "]
-
-fn pick(edit rng: random.Rng, choices: [Text]) -> Text { choices[rng.below(choices.size)] }
-
-// Types a name that has these joints between its letters, in any of the ways that should match.
-fn typed_name(edit rng: random.Rng, joints: [Joint]) -> Text {
-  var name = "a"
-  for joint in joints {
-    (left, right) = (pick(edit rng, paddings), pick(edit rng, paddings))
-    name.add(match joint {
-      :nothing => ""
-      :space => "{left} {right}"
-      :hyphen => "{left}{pick(edit rng, hyphens)}{right}"
-      :full_stop => "{left}.{right}"
-      :comma => "{left},{right}"
-      :apostrophe => pick(edit rng, ["'", "’"])
-    })
-
-    name.add(pick(edit rng, ["é", "É"]))
-  }
-
-  name
-}
-
-test "two names match just when they have the same joints, however those are typed" (
-  names: List<Joints>,
-  seed: u32,
-) {
-  var rng = random.new(seed)
-  twice = names + names
-  archive = read(
-    twice
-      .map(joints => "{typed_name(edit rng, joints)}: [{typed_name(edit rng, joints)}] in 1952")
-      .join("\n")
-  )
-
-  for first, one in archive.clues {
-    for second, other in archive.clues {
-      is_same = twice[first] == twice[second]
-      expect (one.event == other.event, one.source == other.source) == (is_same, is_same)
-    }
-  }
 }
 
 const soft_breaks: List<Text> = ["\u{b}", "\u{c}", "\u{85}", "\u{2028}", "\u{2029}"]
