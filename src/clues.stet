@@ -4,62 +4,30 @@
 //     SOURCE (CITATION): [EVENT] PHRASE [OTHER EVENT]
 //
 // Either may end with the mark `(documented)`.
-import printf
-import unicode
 import ./archive { Archive, Clue }
 import ./calendar { Calendar }
 import ./constraints { Event }
+import ./credits { CreditProblem, read_credit }
 import ./dates { DateProblem }
 import ./datings { DatingProblem, read_dating }
-import ./names { EventNames, key_of }
+import ./lines { LineProblem, clue_text, from_first_visible, split_lines, tidy }
+import ./names { EventNames }
 import ./relations { RelationProblem, read_relation }
 
 pub data BadLine { line: Int, message: Text }
 pub data BadLines { lines: List<BadLine> }
 
-table LineProblem | message: Str {
-  not_utf8        | "the line isn't UTF-8"
-  no_source       | "expected a source and a colon before the first [event]"
-  bad_citation    | "expected the source's whole name, then any (citation), and then the colon"
+table ClueProblem | message: Str {
   bad_brackets    | "expected [event] and a phrase, or [event], a phrase and [other event]"
   same_event      | "an event can't be dated from itself"
   two_marks       | "a clue can only be marked (documented) once"
-  hidden_line     | "a soft line break or a page break doesn't end a comment, so use a plain new line"
-  broken_credit   | "a soft line break or a page break can't be in a source or its citation, so use a plain new line or a space"
-}
-
-// Makes typed text safe to print, with one space between its words. Pasted text brings characters
-// that can't be seen, which are dropped so that a line means what it looks like.
-fn tidy(text: Str) -> Text {
-  visible = Text.from_chars(text.chars.filter(c => not unicode.is_default_ignorable(c)))
-  printf.replace_control_chars(unicode.words(visible).join(" "))
 }
 
 // Splits "NAME] REST" at its only closing bracket.
 fn close_bracket(text: Str) -> (Str, Str) {
-  [name, rest] = text.split(']').list() else fail LineProblem.bad_brackets
-  if name.is_blank() { fail LineProblem.bad_brackets }
+  [name, rest] = text.split(']').list() else fail ClueProblem.bad_brackets
+  if name.is_blank() { fail ClueProblem.bad_brackets }
   (name, rest)
-}
-
-// Words after a citation are refused. They could be more of it, as in "Ann (tape 1), side B", or
-// tell two narrators apart, as in "Ann (Roy) Hill".
-fn without_citation(credit: Str) -> Str {
-  source = credit.cut('(').0
-  var depth = 0
-  for at, byte in credit.bytes {
-    match byte {
-      '(' => depth += 1
-      ')' => depth -= 1
-      ' ' => {}
-      else => if depth == 0 and at > source.size { fail LineProblem.bad_citation }
-    }
-
-    if depth < 0 { fail LineProblem.bad_citation }
-  }
-
-  if depth > 0 { fail LineProblem.bad_citation }
-  source
 }
 
 fn phrase_words(phrase: Str) -> List<Str> {
@@ -82,15 +50,12 @@ fn strip_mark(statement: Str) -> Str? {
 fn read_clue(calendar: Calendar, edit names: EventNames, line: Int, text: Str) -> Clue {
   claim if succeeds { result.line == line }
 
-  start = text.find('[') else fail LineProblem.bad_brackets
-  credit = (text[..start].trim().strip_suffix(":") else fail LineProblem.no_source).trim()
-  source = key_of(without_citation(credit))
-  if source.is_empty() { fail LineProblem.no_source }
-
-  statement = text[start..]
+  start = text.find('[') else fail ClueProblem.bad_brackets
+  credit = read_credit(text[..start])
+  statement = tidy(text[start..])
   before_mark = strip_mark(statement)
   unmarked = before_mark else statement
-  if strip_mark(unmarked) is not none { fail LineProblem.two_marks }
+  if strip_mark(unmarked) is not none { fail ClueProblem.two_marks }
 
   parts = unmarked[1..].split('[').list()
   (name, typed_phrase) = close_bracket(parts[0])
@@ -98,10 +63,10 @@ fn read_clue(calendar: Calendar, edit names: EventNames, line: Int, text: Str) -
   other: Event? = match parts {
     [_] => none
     [_, last] if close_bracket(last) is (other_name, "") => names.event(other_name)
-    else => fail LineProblem.bad_brackets
+    else => fail ClueProblem.bad_brackets
   }
 
-  if other == event { fail LineProblem.same_event }
+  if other == event { fail ClueProblem.same_event }
   lower_case = typed_phrase.lower_ascii()
   words = phrase_words(lower_case)
   meaning = match other {
@@ -111,29 +76,23 @@ fn read_clue(calendar: Calendar, edit names: EventNames, line: Int, text: Str) -
 
   phrase = words.join(" ")
   is_documented = before_mark is not none
-  Clue { line, credit, source, statement, phrase, event, other, meaning, is_documented }
-}
-
-// Word processors show these characters as line breaks, but other editors don't count them.
-fn is_soft_break(c: Char) -> Bool { c is '\u{b}' | '\u{c}' | '\u{85}' | '\u{2028}' | '\u{2029}' }
-
-fn looks_like_several_lines(line: Str) -> Bool { unicode.trim(line).chars.any(is_soft_break) }
-
-// A source may be any text, so it would take in a whole line that has no [event].
-fn has_broken_credit(line: Str) -> Bool {
-  (head, some(_)) = line.cut('[') else return false
-  (credit, some(_)) = head.cut_last(':') else return false
-  var has_begun = false
-  for c in credit.chars {
-    if has_begun and is_soft_break(c) { return true }
-    has_begun = has_begun or not (c.is_space() or unicode.is_default_ignorable(c))
+  Clue {
+    line,
+    credit: credit.text,
+    source: credit.source,
+    statement,
+    phrase,
+    event,
+    other,
+    meaning,
+    is_documented,
   }
-
-  false
 }
 
+// This is for the claim below, and is kept apart from clue_text, which it checks.
 fn is_blank_or_comment(line: [u8]) -> Bool {
-  line.utf8() is some(typed) and (tidy(typed).is_empty() or tidy(typed).starts_with("#"))
+  line.utf8() is some(typed)
+    and (from_first_visible(typed).is_empty() or from_first_visible(typed).starts_with("#"))
 }
 
 // Fails with every line that isn't a clue, a comment or blank.
@@ -156,17 +115,12 @@ pub fn read_archive(calendar: Calendar, contents: [u8]) -> Archive {
 
     line = index + 1
     {
-      typed = bytes.utf8() else fail LineProblem.not_utf8
-      text = tidy(typed)
-      if text.starts_with("#") {
-        if looks_like_several_lines(typed) { fail LineProblem.hidden_line }
-      } else if not text.is_empty() {
-        if has_broken_credit(typed) { fail LineProblem.broken_credit }
-        clues.push(read_clue(calendar, edit names, line, text))
-      }
+      if clue_text(bytes) is some(text) { clues.push(read_clue(calendar, edit names, line, text)) }
     } catch problem {
       message = match problem {
         LineProblem(it) => it.message
+        CreditProblem(it) => it.message
+        ClueProblem(it) => it.message
         DateProblem(it) => it.message
         DatingProblem(it) => it.message
         RelationProblem(it) => it.message
@@ -178,11 +132,4 @@ pub fn read_archive(calendar: Calendar, contents: [u8]) -> Archive {
 
   if not bad_lines.is_empty() { fail BadLines { lines: bad_lines } }
   Archive { events: names.typed, event_keys: names.keys(), clues }
-}
-
-// A lone CR ends a line too. Otherwise a file of them that began with a comment would be all
-// comment.
-fn split_lines(contents: [u8]) -> List<List<u8>> {
-  unmarked = contents.strip_prefix("\u{feff}") else contents
-  unmarked.replace("\r\n", "\n").replace("\r", "\n").split('\n').map(line => copy line)
 }
