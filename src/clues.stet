@@ -12,6 +12,7 @@ import ./dates { DateProblem }
 import ./datings { DatingProblem, read_dating }
 import ./lines { LineProblem, clue_text, from_first_visible, split_lines, tidy }
 import ./names { EventNames }
+import ./phrases { Phrase }
 import ./relations { RelationProblem, read_relation }
 
 pub data BadLine { line: Int, message: Text }
@@ -28,15 +29,6 @@ fn close_bracket(text: Str) -> (Str, Str) {
   [name, rest] = text.split(']').list() else fail ClueProblem.bad_brackets
   if name.is_blank() { fail ClueProblem.bad_brackets }
   (name, rest)
-}
-
-fn phrase_words(phrase: Str) -> List<Str> {
-  phrase.words().map(word => word.trim_suffix(",")).filter(word => word is not "the" | "of")
-}
-
-// The phrase ends as "in October, after" does.
-fn has_pause(phrase: Str) -> Bool {
-  phrase.split(',').list()[1..].any(rest => phrase_words(rest) is ["before" | "after"])
 }
 
 const mark = " (documented)"
@@ -68,24 +60,22 @@ fn read_clue(calendar: Calendar, edit names: EventNames, line: Int, text: Str) -
 
   if other == event { fail ClueProblem.same_event }
   lower_case = typed_phrase.lower_ascii()
-  words = phrase_words(lower_case)
+  phrase = Phrase(lower_case)
   meaning = match other {
-    none => read_dating(calendar, event, words)
-    some(related) => read_relation(event, words, related, has_pause(lower_case))
+    none => read_dating(calendar, event, phrase.words)
+    some(related) => read_relation(event, phrase, related)
   }
 
-  phrase = words.join(" ")
-  is_documented = before_mark is not none
   Clue {
     line,
     credit: credit.text,
     source: credit.source,
     statement,
-    phrase,
+    phrase: phrase.words.join(" "),
     event,
     other,
     meaning,
-    is_documented,
+    is_documented: before_mark is not none,
   }
 }
 

@@ -1,5 +1,4 @@
-import ./constraints { Constraint }
-import ./reading { archive_if_good, complaints, read }
+import ./reading { complaints, read }
 
 test "a clue keeps its line, its source and its words" {
   archive =
@@ -14,7 +13,7 @@ test "a clue keeps its line, its source and its words" {
       phrase: "spring after",
       event: 0,
       other: 1,
-      meaning: read_relation(0, ["spring", "after"], 1),
+      meaning: read_relation(0, Phrase("spring after"), 1),
       is_documented: false,
     },
   ]
@@ -104,56 +103,4 @@ test "a mark has to follow a whole clue and a space, and end the line" {
   )
 
   expect complaints("A: {statement}").size == 1
-}
-
-test "no count may follow in or on, however it's written" {
-  calendar = Calendar.load(1952, 1952)
-  start = each("in", "on", "in the", "On The")
-  count = each("a", "2", "two or three", "2 to 4", "at least 2", "at most 2")
-  for unit in ["day", "days", "week", "weeks", "month", "months", "year", "Years"] {
-    for direction in ["before", "after"] {
-      expect read_archive(
-        calendar,
-        "A: [x] {start} {count} {unit} {direction} [y]",
-      ) fails BadLines { lines: [BadLine { line: 1, message: RelationProblem.in_a_count.message }] }
-      expect read_archive(calendar, "A: [x] {count} {unit} {direction} [y]").clues.size == 1
-    }
-  }
-}
-
-fn meaning_of(calendar: Calendar, line: Str) -> List<Constraint>? {
-  archive = try archive_if_good(calendar, line)
-  archive.clues[0].meaning
-}
-
-test "a comma is ignored anywhere in a relation, except where it could split the clue in two" {
-  calendar = Calendar.load(1952, 1952)
-  start = each(
-    "in October",
-    "in the fall",
-    "on the Sunday",
-    "the year",
-    "on the day",
-    "two or three weeks",
-    "at most a month",
-  )
-  words = "{start} {each("before", "After")}".words().map(word => copy word)
-  plain = meaning_of(calendar, "A: [x] {words.join(" ")} [y]")
-  expect plain is not none
-  for at in 1..=words.size {
-    line = "A: [x] {words[..at].join(" ")}, {words[at..].join(" ")} [y]"
-    expect (line, meaning_of(calendar, line))
-      == (line, if at == words.size - 1 { none } else { plain })
-  }
-}
-
-test "the year or the month may not follow in or on" {
-  phrase = "{each("in", "on", "In The", "on the")} {each("year", "Month", "year,")}"
-  expect complaints("A: [x] {phrase} {each("before", "after")} [y]")
-    == [(1, RelationProblem.in_the_unit.message)]
-}
-
-test "a comma before after is explained, however it's spaced and whatever it follows" {
-  phrase = each("in May,after", "in May , after", "in May, after,", "in 1952, after", ", after")
-  expect complaints("A: [x] {phrase} [y]") == [(1, RelationProblem.comma.message)]
 }

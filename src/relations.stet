@@ -1,8 +1,8 @@
-// Says what a phrase that relates two events means, as constraints. Words are given in lower case,
-// without "the" or "of".
+// Says what a phrase that relates two events means, as constraints.
 import ./calendar { slots_per_month }
 import ./constraints { Constraint, Event, Gap, Scale }
 import ./dates { months_named, weekday_named }
+import ./phrases { Phrase }
 
 pub table RelationProblem | message: Str {
   unknown_phrase          | "expected a relation, such as before, 2 years after or at age 7 from"
@@ -57,23 +57,27 @@ spec fn takes_a_preposition(words: [Str]) -> Bool {
   }
 }
 
-// Reads the words between two events, as in [event] two years before [other]. `has_pause` says that
-// a comma was typed just before a last word of "before" or "after".
-pub fn read_relation(
-  event: Event,
-  words: [Str],
-  other: Event,
-  has_pause: Bool = false,
-) -> List<Constraint> {
-  claim if succeeds and words is ["in" | "on", ..] { takes_a_preposition(words[1..]) }
-  claim if has_pause { fails }
+// A comma sets "before" or "after" apart, as in "in October, after". The words can't show that,
+// since they drop a comma or, as in "May,after", hide it.
+fn has_comma_before_direction(phrase: Phrase) -> Bool {
+  phrase.text.split(',').list()[1..].any(part => Phrase(part).words is ["before" | "after"])
+}
 
+// Reads the phrase between two events, as in [event] two years before [other].
+pub fn read_relation(event: Event, phrase: Phrase, other: Event) -> List<Constraint> {
+  claim if succeeds and phrase.words is ["in" | "on", ..] { takes_a_preposition(phrase.words[1..]) }
+  claim if has_comma_before_direction(phrase) { fails }
+
+  words = phrase.words
   from_other = Pair { first: other, second: event }
   match words {
     ["in" | "on", _, .., unit, "before" | "after"] if unit_named(unit) is not none =>
       fail RelationProblem.in_a_count
     ["in" | "on", "year" | "month", "before" | "after"] => fail RelationProblem.in_the_unit
-    _ if has_pause => fail RelationProblem.comma
+
+    // This comes after those two, since leaving out the comma, as its message advises, wouldn't
+    // mend "in the year, after".
+    _ if has_comma_before_direction(phrase) => fail RelationProblem.comma
     ["at", "age", .., "from"] => return age(from_other, read_amount(words[2..words.size - 1]))
     ["in" | "on", ..] => return read_order(event, words[1..], other)
     else => read_order(event, words, other)

@@ -1,11 +1,13 @@
 import time { Date, days_between }
 import ./calendar { Calendar }
+import ./clues { BadLine, BadLines, read_archive }
+import ./reading { archive_if_good, complaints }
 
 // The rules below are written from README.md, with Stet's own calendar. In each, `date` is the date
 // of the clue's first event, and `other` is the date of its second.
 fn check_relation(phrase: Str, rule: fn(Date, Date) -> Bool) {
   calendar = Calendar.load(1948, 1956)
-  meaning = read_relation(0, phrase.words().list(), 1)
+  meaning = read_relation(0, Phrase(phrase), 1)
   days = Date { year: 1948, month: 1, day: 1 }.through(Date { year: 1956, month: 12, day: 31 })
   for other_day, other in days {
     // These have each weekday, both ends of every month, and a leap day.
@@ -103,7 +105,7 @@ test "the season, month or weekday before or after" {
   )
 }
 
-fn read_phrase(phrase: Str) -> List<Constraint> { read_relation(0, phrase.words().list(), 1) }
+fn read_phrase(phrase: Str) -> List<Constraint> { read_relation(0, Phrase(phrase), 1) }
 
 test "a relation that isn't understood is refused" {
   for phrase in ["", "on", "near", "2 moons after", "week after", "years after", "same week as"] {
@@ -116,4 +118,56 @@ test "a relation that isn't understood is refused" {
 
   expect read_phrase("3 to 2 days after") fails :backward
   expect read_phrase("3652059 years after").size == 2
+}
+
+test "no count may follow in or on, however it's written" {
+  calendar = Calendar.load(1952, 1952)
+  start = each("in", "on", "in the", "On The")
+  count = each("a", "2", "two or three", "2 to 4", "at least 2", "at most 2")
+  for unit in ["day", "days", "week", "weeks", "month", "months", "year", "Years"] {
+    for direction in ["before", "after"] {
+      expect read_archive(
+        calendar,
+        "A: [x] {start} {count} {unit} {direction} [y]",
+      ) fails BadLines { lines: [BadLine { line: 1, message: RelationProblem.in_a_count.message }] }
+      expect read_archive(calendar, "A: [x] {count} {unit} {direction} [y]").clues.size == 1
+    }
+  }
+}
+
+test "the year or the month may not follow in or on" {
+  phrase = "{each("in", "on", "In The", "on the")} {each("year", "Month", "year,")}"
+  expect complaints("A: [x] {phrase} {each("before", "after")} [y]")
+    == [(1, RelationProblem.in_the_unit.message)]
+}
+
+fn meaning_of(calendar: Calendar, line: Str) -> List<Constraint>? {
+  archive = try archive_if_good(calendar, line)
+  archive.clues[0].meaning
+}
+
+test "a comma is ignored anywhere in a relation, except where it could split the clue in two" {
+  calendar = Calendar.load(1952, 1952)
+  start = each(
+    "in October",
+    "in the fall",
+    "on the Sunday",
+    "the year",
+    "on the day",
+    "two or three weeks",
+    "at most a month",
+  )
+  words = "{start} {each("before", "After")}".words().map(word => copy word)
+  plain = meaning_of(calendar, "A: [x] {words.join(" ")} [y]")
+  expect plain is not none
+  for at in 1..=words.size {
+    line = "A: [x] {words[..at].join(" ")}, {words[at..].join(" ")} [y]"
+    expect (line, meaning_of(calendar, line))
+      == (line, if at == words.size - 1 { none } else { plain })
+  }
+}
+
+test "a comma before after is explained, however it's spaced and whatever it follows" {
+  phrase = each("in May,after", "in May , after", "in May, after,", "in 1952, after", ", after")
+  expect complaints("A: [x] {phrase} [y]") == [(1, RelationProblem.comma.message)]
 }
