@@ -2,7 +2,8 @@
 import ./archive { Archive, ClueId }
 import ./calendar { Calendar, Day }
 import ./constraints { Constraint, are_in, is_solution }
-import ./narrowing { Bounds, Contradiction, Side, allow_all, allows, narrow }
+import ./moves { Side, allow_all, allows }
+import ./narrowing { Bounds, Contradiction, narrow }
 
 // The dates give every event a day, and satisfy each of the chosen clues.
 pub spec fn satisfy(calendar: Calendar, archive: Archive, dates: [Day], chosen: [ClueId]) -> Bool {

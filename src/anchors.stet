@@ -4,7 +4,7 @@
 import ./agreement { gather }
 import ./archive { Archive, Clue, ClueId }
 import ./constraints { Constraint, Event, is_about }
-import ./narrowing { Side }
+import ./moves { Side }
 
 // The marks include an event that the constraint dates, or that it limits by a marked one.
 spec fn follow(marks: [Bool], side: Side, constraint: Constraint) -> Bool {

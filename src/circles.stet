@@ -2,7 +2,7 @@
 // but only by chasing their events to the end of the calendar, perhaps a day at a time.
 import ./calendar { Calendar, Day, days_per_cycle }
 import ./constraints { Constraint, Event, Gap, Scale, are_in, is_about, is_solution, meets }
-import ./narrowing { is_impossible, leave_room, moved_by, nearest_day, room_left }
+import ./moves { is_impossible, leave_room, moved_by, nearest_day, room_left }
 
 // Returns the least that the gap's `to` is ahead of its `from` on any scale, or none if it may be
 // behind by an amount that's given on another.

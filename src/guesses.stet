@@ -6,7 +6,7 @@ import ./agreement { can_agree, satisfy }
 import ./archive { Archive, ClueId }
 import ./calendar { Calendar, Day }
 import ./constraints { Constraint, Event, are_in, is_about, is_solution }
-import ./narrowing { Side, moved_by, nearest_day }
+import ./moves { Side, moved_by, nearest_day }
 
 // Clues that contradict each other in a circle never settle, so a guess has to give up. This only
 // affects the speed.

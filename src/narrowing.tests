@@ -1,5 +1,6 @@
 import random
 import ./calendar { Span }
+import ./constraints { Gap, Pattern, Scale }
 
 fn days_apart(from: Event, to: Event, at_least: i32) -> Constraint {
   :gap(Gap { from, to, scale: :days, at_least })
@@ -78,7 +79,7 @@ type Step =
   | not_after(FewEvents, FewDays)
   | not_during(FewEvents, FewDays, FewDays)
   | falls_on(FewEvents, Pattern)
-  | gap(FewEvents, FewEvents, constraints.Scale, FewUnits)
+  | gap(FewEvents, FewEvents, Scale, FewUnits)
 
 fn Step.constraint(self) -> Constraint {
   match self {

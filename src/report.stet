@@ -4,7 +4,7 @@ import ./archive { Archive, ClueId }
 import ./calendar { Calendar }
 import ./conflicts { Findings }
 import ./disputes { Dispute, group_conflicts }
-import ./narrowing { Side }
+import ./moves { Side }
 import ./timeline { Bound, Range, in_date_order, ranges_from, timeline_of }
 
 const label_width = 10

@@ -9,7 +9,7 @@ import ./archive { Archive, ClueId }
 import ./calendar { Calendar, Day }
 import ./conflicts { Findings }
 import ./constraints { Event }
-import ./narrowing { Side, allows }
+import ./moves { Side, allows }
 
 pub data Bound { day: Day, reasons: List<ClueId> }
 
