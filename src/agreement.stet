@@ -1,9 +1,10 @@
 // Says what it means for clues to agree, and narrows the events by a choice of them.
 import ./archive { Archive, ClueId }
+import ./bounds { Bounds, Contradiction }
 import ./calendar { Calendar, Day }
 import ./constraints { Constraint, are_in, is_solution }
 import ./moves { Side, allow_all, allows }
-import ./narrowing { Bounds, Contradiction, narrow }
+import ./narrowing { narrow }
 
 // The dates give every event a day, and satisfy each of the chosen clues.
 pub spec fn satisfy(calendar: Calendar, archive: Archive, dates: [Day], chosen: [ClueId]) -> Bool {
