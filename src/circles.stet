@@ -1,8 +1,9 @@
-// Tells when constraints that run in a circle can't all be met. Narrowing would find that out too,
-// but only by chasing their events to the end of the calendar, perhaps a day at a time.
+// Settles constraints that run in a circle, or finds that they can't all be met. Sweeping would do
+// that too, but only by chasing their events across the calendar, perhaps a day for each sweep.
+import ./bounds { Bounds, Contradiction, are_explained, contradict }
 import ./calendar { Calendar, Day, days_per_cycle }
 import ./constraints { Constraint, Event, Gap, Scale, are_in, is_about, is_solution, meets }
-import ./moves { is_impossible, leave_room, moved_by, nearest_day, room_left }
+import ./moves { Side, cause_of, is_impossible, leave_room, moved_by, nearest_day, room_left }
 
 // Returns the least that the gap's `to` is ahead of its `from` on any scale, or none if it may be
 // behind by an amount that's given on another.
@@ -136,7 +137,7 @@ fn never_settles(calendar: Calendar, event_count: Size, circle: [Constraint]) ->
 
 // It's quickest if each gap starts where the last one ended. A circle that's only impossible
 // because of a date isn't found.
-pub fn is_impossible_circle(calendar: Calendar, event_count: Size, circle: [Constraint]) -> Bool {
+fn is_impossible_circle(calendar: Calendar, event_count: Size, circle: [Constraint]) -> Bool {
   claim if result { is_impossible(calendar, event_count, circle) }
   claim terminates
 
@@ -144,4 +145,92 @@ pub fn is_impossible_circle(calendar: Calendar, event_count: Size, circle: [Cons
   gaps = circle.filter_map(constraint => if constraint is :gap(gap) { gap } else { none })
   Set.of(gaps.map(gap => gap.scale)).any(scale => overtakes_itself(gaps[0].from, gaps, scale))
     or never_settles(calendar, event_count, circle.filter(repeats))
+}
+
+// Fails if the constraints at these positions are found to be an impossible circle.
+fn check_circle(
+  calendar: Calendar,
+  side: Side,
+  event_count: Size,
+  constraints: [Constraint],
+  circle: [Size],
+) {
+  claim if fails e { contradict(calendar, event_count, constraints, e.reasons) }
+  claim if fails { is_impossible(calendar, event_count, constraints) }
+
+  // The latest side follows each gap backward.
+  reasons = if side is :earliest { copy circle } else { circle.reversed() }
+  if is_impossible_circle(calendar, event_count, reasons.map(at => constraints[at])) {
+    fail Contradiction { reasons }
+  }
+}
+
+// The constraints behind a bound, in the order in which they were applied. Each list has an item
+// for each step.
+type Trail {
+  positions: List<Size>,  // of the step's constraint
+
+  // Where to carry on once the step has moved its event. That's the first step that depends on the
+  // event if the trail has come round in a circle, and otherwise the next.
+  after_move: List<Int>,
+  laps: List<Int>,  // how often the step has led back round its circle
+}
+
+fn Trail.new(side: Side, constraints: [Constraint], take positions: List<Size>) -> Trail {
+  var first_steps = Map<Event, Int>(), after_move = List<Int>()
+  for step, at in positions {
+    if cause_of(constraints[at], side) is some(cause) { _ = first_steps.get_or_insert(cause, step) }
+    after_move.push(first_steps.get(moved_by(constraints[at], side)) else step + 1)
+  }
+
+  Trail { laps: List.filled(positions.size, 0), after_move, positions }
+}
+
+// Most circles settle in fewer laps than this, and needn't be checked. It only affects the speed.
+const suspicious_laps = 20
+
+// Notes that a step has moved its event. Returns true, just once, if its circle is slow to settle.
+fn Trail.count_lap(edit self, step: Int) -> Bool {
+  if @after_move[step] >= step { return false }
+  @laps[step] += 1
+  @laps[step] == suspicious_laps
+}
+
+fn Trail.circle_ending_at(self, step: Int) -> [Size] { @positions[@after_move[step]..step + 1] }
+
+// Retraces the trail behind an event's bound, and settles each circle on the way before it moves
+// the events that follow.
+pub fn settle_circles(
+  edit bounds: Bounds,
+  calendar: Calendar,
+  side: Side,
+  constraints: [Constraint],
+  event: Event,
+) {
+  proved require are_in(calendar, bounds.days)
+    and leave_room(calendar, side, bounds.days, constraints)
+  proved require are_explained(calendar, side, bounds, constraints)
+  claim bounds.days.size == old bounds.days.size
+  claim if succeeds { are_explained(calendar, side, bounds, constraints) }
+  claim if fails e {
+    contradict(calendar, bounds.days.size, constraints, e.reasons)
+  }
+
+  claim if fails { is_impossible(calendar, bounds.days.size, constraints) }
+  claim are_in(calendar, bounds.days) and leave_room(calendar, side, bounds.days, constraints)
+  claim if succeeds {
+    room_left(calendar, side, bounds.days) <= room_left(calendar, side, old bounds.days)
+  }
+
+  var trail = Trail(side, constraints, bounds.reasons[event]), step = 0
+  while step < trail.positions.size {
+    decreases (room_left(calendar, side, bounds.days), trail.positions.size - step)
+
+    has_moved = bounds.mend(calendar, side, constraints, trail.positions[step]) is not none
+    if has_moved and trail.count_lap(step) {
+      check_circle(calendar, side, bounds.days.size, constraints, trail.circle_ending_at(step))
+    }
+
+    step = if has_moved { trail.after_move[step] } else { step + 1 }
+  }
 }

@@ -4,44 +4,11 @@
 // inward, just past the days that the constraint rules out. When none is broken the dates are
 // themselves a solution, so they can't be narrowed further. This works because no scale runs
 // backward: moving one event inward never calls for another to move out.
-import ./bounds { Bounds, Contradiction, are_explained, contradict }
+import ./bounds { Bounds, are_explained, contradict }
 import ./calendar { Calendar, Day }
-import ./circles { is_impossible_circle }
-import ./constraints { Constraint, Event, are_in, is_solution }
-import ./moves { Side, allow_all, cause_of, is_impossible, leave_room, moved_by, room_left }
-
-// Says where to carry on after each step of a trail has moved its event. That's the first step that
-// depends on the event if the trail has come round in a circle, and otherwise the next.
-fn next_steps(side: Side, constraints: [Constraint], trail: [Size]) -> List<Int> {
-  var first_steps = Map<Event, Int>(), next = List<Int>()
-  for step, at in trail {
-    if cause_of(constraints[at], side) is some(cause) { _ = first_steps.get_or_insert(cause, step) }
-    next.push(first_steps.get(moved_by(constraints[at], side)) else step + 1)
-  }
-
-  next
-}
-
-// Most circles settle in fewer laps than this, and needn't be checked. It only affects the speed.
-const suspicious_laps = 20
-
-// Fails if these steps of a trail are found to be an impossible circle.
-fn check_circle(
-  calendar: Calendar,
-  side: Side,
-  event_count: Size,
-  constraints: [Constraint],
-  steps: [Size],
-) {
-  claim if fails e { contradict(calendar, event_count, constraints, e.reasons) }
-  claim if fails { is_impossible(calendar, event_count, constraints) }
-
-  // The latest side follows each gap backward.
-  reasons = if side is :earliest { copy steps } else { steps.reversed() }
-  if is_impossible_circle(calendar, event_count, reasons.map(at => constraints[at])) {
-    fail Contradiction { reasons }
-  }
-}
+import ./circles { settle_circles }
+import ./constraints { Constraint, are_in, is_solution }
+import ./moves { Side, allow_all, is_impossible, leave_room, room_left }
 
 pub fn narrow(
   calendar: Calendar,
@@ -84,29 +51,14 @@ pub fn narrow(
 
     moved = bounds.sweep(calendar, side, constraints, everything) else return bounds
 
-    // Constraints that contradict each other in a circle can chase an event across the whole
-    // calendar, a day at a time. So retrace those behind the last move, and settle each circle on
-    // the way before moving the events that follow it. One that's slow to settle is checked.
-    trail = copy bounds.reasons[moved]
-    after_move = next_steps(side, constraints, trail)
-    var step = 0, laps = List.filled(trail.size, 0)
-    while step < trail.size {
-      decreases (room_left(calendar, side, bounds.days), trail.size - step)
-
-      has_moved = bounds.mend(calendar, side, constraints, trail[step]) is not none
-      if has_moved and after_move[step] < step {
-        laps[step] += 1
-        if laps[step] == suspicious_laps {
-          check_circle(calendar, side, event_count, constraints, trail[after_move[step]..step + 1])
-        }
-      }
-
-      step = if has_moved { after_move[step] } else { step + 1 }
-    }
+    // A circle would otherwise cost a whole sweep for each of its laps.
+    settle_circles(edit bounds, calendar, side, constraints, moved)
   }
 }
 
-// Adding constraints, anywhere in the list, never widens a range.
+// Adding constraints, anywhere in the list, never widens a range. The timeline's
+// more_clues_never_widen only compares two choices of one file's clues, and says nothing of a side
+// that's open. This compares any two lists, such as those of two files, and covers every bound.
 pub proof fn more_never_widens(
   calendar: Calendar,
   side: Side,

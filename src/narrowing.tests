@@ -1,6 +1,7 @@
 import random
+import ./bounds { Contradiction }
 import ./calendar { Span }
-import ./constraints { Gap, Pattern, Scale }
+import ./constraints { Event, Gap, Pattern, Scale }
 
 fn days_apart(from: Event, to: Event, at_least: i32) -> Constraint {
   :gap(Gap { from, to, scale: :days, at_least })
