@@ -2,8 +2,8 @@
 import ./anchors { gives_a_date }
 import ./archive { Archive, ClueId }
 import ./calendar { Calendar }
-import ./conflicts { Findings }
 import ./disputes { Dispute, group_conflicts }
+import ./findings { Findings }
 import ./moves { Side }
 import ./timeline { Bound, Range, in_date_order, ranges_from, timeline_of }
 

@@ -7,8 +7,8 @@ import ./agreement {
 import ./anchors { find_anchored, is_anchored }
 import ./archive { Archive, ClueId }
 import ./calendar { Calendar, Day }
-import ./conflicts { Findings }
 import ./constraints { Event }
+import ./findings { Findings }
 import ./moves { Side, allows }
 
 pub data Bound { day: Day, reasons: List<ClueId> }
