@@ -6,27 +6,27 @@ import ./archive { Archive, Clue, ClueId }
 import ./constraints { Constraint, Event, is_about }
 import ./moves { Side }
 
-// The marks include an event that the constraint dates, or that it limits by a marked one.
-spec fn follow(marks: [Bool], side: Side, constraint: Constraint) -> Bool {
-  is_about(constraint, marks.size) and match (side, constraint) {
-    (:earliest, :not_before(event, _)) | (:latest, :not_after(event, _)) => marks[event]
-    (:earliest, :gap(gap)) => marks[gap.to] or not marks[gap.from]
-    (:latest, :gap(gap)) => marks[gap.from] or not marks[gap.to]
+// The flags include an event that the constraint dates, or that it limits by a flagged one.
+spec fn follow(flags: [Bool], side: Side, constraint: Constraint) -> Bool {
+  is_about(constraint, flags.size) and match (side, constraint) {
+    (:earliest, :not_before(event, _)) | (:latest, :not_after(event, _)) => flags[event]
+    (:earliest, :gap(gap)) => flags[gap.to] or not flags[gap.from]
+    (:latest, :gap(gap)) => flags[gap.from] or not flags[gap.to]
     else => true
   }
 }
 
-spec fn follow_all(marks: [Bool], archive: Archive, side: Side, chosen: [ClueId]) -> Bool {
-  marks.size == archive.events.size and every id in chosen {
+spec fn follow_all(flags: [Bool], archive: Archive, side: Side, chosen: [ClueId]) -> Bool {
+  flags.size == archive.events.size and every id in chosen {
     id < archive.clues.size
-      and every constraint in archive.clues[id].meaning { follow(marks, side, constraint) }
+      and every constraint in archive.clues[id].meaning { follow(flags, side, constraint) }
   }
 }
 
-// There's no way to follow the chosen clues without marking the event.
+// There's no way to follow the chosen clues without flagging the event.
 pub spec fn is_anchored(archive: Archive, side: Side, chosen: [ClueId], event: Int) -> Bool {
-  0 <= event < archive.events.size and every marks: [Bool] {
-    if follow_all(marks, archive, side, chosen) { marks[event] }
+  0 <= event < archive.events.size and every flags: [Bool] {
+    if follow_all(flags, archive, side, chosen) { flags[event] }
   }
 }
 
@@ -37,12 +37,12 @@ pub fn gives_a_date(clue: Clue, side: Side) -> Bool {
   )
 }
 
-fn anchored_by(constraint: Constraint, side: Side, marks: [Bool]) -> Event? {
+fn anchored_by(constraint: Constraint, side: Side, flags: [Bool]) -> Event? {
   match constraint {
     :not_before(event, _) if side is :earliest => event
     :not_after(event, _) if side is :latest => event
-    :gap(gap) if side is :earliest and marks[gap.from] => gap.to
-    :gap(gap) if side is :latest and marks[gap.to] => gap.from
+    :gap(gap) if side is :earliest and flags[gap.from] => gap.to
+    :gap(gap) if side is :latest and flags[gap.to] => gap.from
     else => none
   }
 }
@@ -55,30 +55,30 @@ pub fn find_anchored(archive: Archive, side: Side, chosen: [ClueId]) -> List<Boo
   }
 
   claim result.size == archive.events.size
-  claim every event, is_marked in result { is_marked == is_anchored(archive, side, chosen, event) }
+  claim every event, flag in result { flag == is_anchored(archive, side, chosen, event) }
   claim terminates
 
   (constraints, _) = gather(archive, chosen)
-  var marks = List.filled(archive.events.size, false)
+  var flags = List.filled(archive.events.size, false)
   loop {
-    decreases marks.count(is_marked => not is_marked)
+    decreases flags.count(flag => not flag)
 
-    spec unmarked = marks.count(is_marked => not is_marked)
+    spec unflagged = flags.count(flag => not flag)
     var has_spread = false
     for done, constraint in constraints {
-      invariant every event, is_marked in marks {
-        if is_marked { is_anchored(archive, side, chosen, event) }
+      invariant every event, flag in flags {
+        if flag { is_anchored(archive, side, chosen, event) }
       }
 
-      invariant has_spread or every at in 0..done { follow(marks, side, constraints[at]) }
-      invariant marks.count(is_marked => not is_marked) <= unmarked - if has_spread { 1 } else { 0 }
+      invariant has_spread or every at in 0..done { follow(flags, side, constraints[at]) }
+      invariant flags.count(flag => not flag) <= unflagged - if has_spread { 1 } else { 0 }
 
-      if anchored_by(constraint, side, marks) is some(event) and not marks[event] {
-        marks[event] = true
+      if anchored_by(constraint, side, flags) is some(event) and not flags[event] {
+        flags[event] = true
         has_spread = true
       }
     }
 
-    if not has_spread { return marks }
+    if not has_spread { return flags }
   }
 }

@@ -88,9 +88,9 @@ spec fn are_completed(
     }
 }
 
-// What stands, and the clues being weighed that are undisputed or are credible in the version.
+// What stands, and the clues being weighed that are kept or are credible in the version.
 spec fn Search.believed_with(self, version: [ClueId]) -> [ClueId] {
-  @standing + @order.filter(id => not @is_disputed[id] or credible(version, @conflicts).has(id))
+  @standing + @order.filter(id => not @is_set_aside[id] or credible(version, @conflicts).has(id))
 }
 
 spec fn Search.has_room(self, version: [ClueId]) -> Bool {
@@ -124,9 +124,7 @@ spec fn Search.follows(self, earlier: Search) -> Bool {
     and every conflict in earlier.conflicts { @conflicts.has(conflict) }
 }
 
-spec fn Search.undisputed_count(self) -> Int {
-  @is_disputed.count(is_set_aside => not is_set_aside)
-}
+spec fn Search.kept_count(self) -> Int { @is_set_aside.count(flag => not flag) }
 
 // The versions from this position on all agree with what stands.
 spec fn Search.agree_from(self, start: Int) -> Bool {
@@ -137,8 +135,8 @@ spec fn Search.agree_from(self, start: Int) -> Bool {
 
 // Unless it sets another clue aside, the search only adds versions that are consistent.
 spec fn Search.gains_on(self, earlier: Search) -> Bool {
-  @undisputed_count() < earlier.undisputed_count()
-    or (@is_disputed == earlier.is_disputed and @agree_from(earlier.versions.size))
+  @kept_count() < earlier.kept_count()
+    or (@is_set_aside == earlier.is_set_aside and @agree_from(earlier.versions.size))
 }
 
 // Every version has been tried.
@@ -154,7 +152,7 @@ spec fn Search.ends_in(self, findings: Findings) -> Bool {
     })
     and (every id: ClueId { findings.standing.has(id) == @standing.has(id) })
     and (every id: ClueId {
-      findings.undisputed.has(id) == (id < @archive.clues.size and not @is_disputed[id])
+      findings.kept.has(id) == (id < @archive.clues.size and not @is_set_aside[id])
     })
     and (every found in @conflicts {
       any shown in findings.conflicts { completes(shown, found, @standing) }
@@ -167,7 +165,7 @@ spec fn Search.ends_in(self, findings: Findings) -> Bool {
 // The search has weighed each of these clues, and hasn't set it aside.
 spec fn Search.keeps(self, kept: [ClueId]) -> Bool {
   every id in kept {
-    @standing.has(id) or (@order.has(id) and not @is_disputed[id])
+    @standing.has(id) or (@order.has(id) and not @is_set_aside[id])
   }
 }
 
@@ -262,14 +260,14 @@ proof fn completed_is_conflict(
 proof fn no_conflict_is_missed(search: Search, findings: Findings) {
   require search.ends_in(findings)
   claim findings.account_for(search.archive)
-  claim can_agree(search.calendar, search.archive, findings.undisputed)
+  claim can_agree(search.calendar, search.archive, findings.kept)
   claim findings.conflicts.is_empty()
     == can_agree(search.calendar, search.archive, all_clues(search.archive))
 
   Search { calendar, archive, standing, conflicts, .. } = search
-  version_has_room(search, findings.undisputed, [])
+  version_has_room(search, findings.kept, [])
   if conflicts.is_empty() {
-    fewer_still_agree(calendar, archive, all_clues(archive), findings.undisputed)
+    fewer_still_agree(calendar, archive, all_clues(archive), findings.kept)
   } else {
     fewer_still_agree(calendar, archive, standing + conflicts[0], all_clues(archive))
   }
@@ -282,12 +280,12 @@ proof fn sides_have_room(search: Search, findings: Findings, shown: List<ClueId>
       or can_agree(
         search.calendar,
         search.archive,
-        findings.undisputed + shown.filter(id => id != left_out),
+        findings.kept + shown.filter(id => id != left_out),
       )
   }
 
   Search { calendar, archive, standing, conflicts, .. } = search
-  kept = findings.undisputed
+  kept = findings.kept
   found = conflicts.first_where(conflict => completes(shown, conflict, standing)) else return
   conflicts_given_kept(search, kept, found)
   prove every left_out in found {
@@ -312,7 +310,7 @@ proof fn each_side_has_room(search: Search, findings: Findings) {
         or can_agree(
           search.calendar,
           search.archive,
-          findings.undisputed + shown.filter(id => id != left_out),
+          findings.kept + shown.filter(id => id != left_out),
         )
     }
   } by {
@@ -322,20 +320,16 @@ proof fn each_side_has_room(search: Search, findings: Findings) {
 
 // If a source wasn't tried, each of its clues is either kept or is a conflict by itself.
 proof fn untried_source_has_room(search: Search, findings: Findings, source: Str) {
-  require search.ends_in(findings) and not search.disputed_sources.has(source)
+  require search.ends_in(findings) and not search.tried_sources.has(source)
 
   spec said = testimony(search.archive, source)
-  claim can_agree(
-    search.calendar,
-    search.archive,
-    findings.undisputed + credible(said, search.conflicts),
-  )
+  claim can_agree(search.calendar, search.archive, findings.kept + credible(said, search.conflicts))
   claim if can_agree(search.calendar, search.archive, search.standing + said) {
-    can_agree(search.calendar, search.archive, findings.undisputed + said)
+    can_agree(search.calendar, search.archive, findings.kept + said)
   }
 
   Search { calendar, archive, standing, conflicts, .. } = search
-  kept = findings.undisputed
+  kept = findings.kept
   prove every conflict in conflicts {
     every id in conflict {
       if said.has(id) {
@@ -359,7 +353,7 @@ proof fn source_has_room(search: Search, findings: Findings, source: Str) {
   claim findings.allow_source(search.calendar, search.archive, source)
 
   Search { calendar, archive, .. } = search
-  Findings { conflicts, undisputed, standing } = findings
+  Findings { conflicts, kept, standing } = findings
   said = testimony(archive, source)
   believed = credible(standing + said, conflicts)
   prove every found in search.conflicts {
@@ -370,26 +364,21 @@ proof fn source_has_room(search: Search, findings: Findings, source: Str) {
     }
   }
 
-  if search.disputed_sources.has(source) {
-    version_has_room(search, undisputed, said)
+  if search.tried_sources.has(source) {
+    version_has_room(search, kept, said)
   } else {
     untried_source_has_room(search, findings, source)
   }
 
-  fewer_still_agree(
-    calendar,
-    archive,
-    undisputed + believed,
-    undisputed + credible(said, search.conflicts),
-  )
+  fewer_still_agree(calendar, archive, kept + believed, kept + credible(said, search.conflicts))
   fewer_still_agree(calendar, archive, search.standing + said, standing + said)
-  fewer_still_agree(calendar, archive, undisputed + (standing + said), undisputed + said)
+  fewer_still_agree(calendar, archive, kept + (standing + said), kept + said)
 }
 
 proof fn kept_documents_stand(search: Search, kept: [ClueId]) {
   require every id: ClueId { search.order.has(id) == is_documented(search.archive, id) }
   require every id: ClueId {
-    kept.has(id) == (search.order.has(id) and not search.is_disputed[id])
+    kept.has(id) == (search.order.has(id) and not search.is_set_aside[id])
   }
 
   claim stand(search.archive, kept, search.conflicts)

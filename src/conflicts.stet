@@ -39,16 +39,16 @@ type Search {
   archive: read Archive,
   order: List<ClueId>,  // the clues that are being weighed
   standing: List<ClueId> = [],
-  is_disputed: List<Bool>,
+  is_set_aside: List<Bool>,
   guess: Guess,
   conflicts: List<List<ClueId>> = [],   // without their standing clues
   versions: List<List<ClueId>> = [[]],  // The first assumes nothing.
-  disputed_sources: Set<Text> = Set(),
+  tried_sources: Set<Text> = Set(),
 
   // Sets of clues that are known to be inconsistent. Some take long to find so a second time.
   contradictions: List<List<ClueId>> = [],
 }
-  claim @is_disputed.size == @archive.clues.size
+  claim @is_set_aside.size == @archive.clues.size
   claim every id in @order { id < @archive.clues.size and not @standing.has(id) }
   claim can_agree(@calendar, @archive, @standing)
   claim identical(@guess.calendar, @calendar) and identical(@guess.archive, @archive)
@@ -56,18 +56,18 @@ type Search {
   claim every conflict in @conflicts {
     conflict_given(@calendar, @archive, @standing, conflict) and are_among(conflict, @order)
   }
-  claim every id, is_set_aside in @is_disputed {
-    is_set_aside == any conflict in @conflicts { conflict.has(id) }
+  claim every id, flag in @is_set_aside {
+    flag == any conflict in @conflicts { conflict.has(id) }
   }
   claim every conflict in @conflicts {
     every left_out in conflict {
       @versions.has(conflict.filter(id => id != left_out))
         and left_out < @archive.clues.size
-        and (@disputed_sources.has(@archive.clues[left_out].source)
+        and (@tried_sources.has(@archive.clues[left_out].source)
           or rule_out(@calendar, @archive, @standing, left_out))
     }
   }
-  claim every source in @disputed_sources {
+  claim every source in @tried_sources {
     any version in @versions { version == testimony(@archive, source) }
   }
 
@@ -78,14 +78,14 @@ fn Search.new(calendar: Calendar, archive: Archive, take order: List<ClueId>) ->
     calendar,
     archive,
     order,
-    is_disputed: List.filled(archive.clues.size, false),
+    is_set_aside: List.filled(archive.clues.size, false),
     guess: Guess(calendar, archive),
   }
 }
 
-fn Search.marks(self, chosen: [ClueId]) -> List<Bool> {
+fn Search.flags_for(self, chosen: [ClueId]) -> List<Bool> {
   claim result.size == @archive.clues.size and every id in chosen { id < result.size }
-  claim every id, is_marked in result { is_marked == chosen.has(id) }
+  claim every id, flag in result { flag == chosen.has(id) }
 
   var is_chosen = List.filled(@archive.clues.size, false)
   for id in chosen { is_chosen[id] = true }
@@ -95,7 +95,7 @@ fn Search.marks(self, chosen: [ClueId]) -> List<Bool> {
 fn Search.is_consistent(edit self, chosen: [ClueId]) -> Bool {
   claim result == can_agree(@calendar, @archive, chosen)
 
-  is_chosen = @marks(chosen)
+  is_chosen = @flags_for(chosen)
   prove every known in @contradictions {
     if are_among(known, chosen) { not can_agree(@calendar, @archive, chosen) }
   }
@@ -203,8 +203,8 @@ fn Search.set_aside(edit self, conflict: [ClueId]) {
   proved require are_among(conflict, @order)
   claim @follows(old self) and @conflicts.has(conflict.sorted())
   claim @gains_on(old self)
-  claim @undisputed_count() < (old self).undisputed_count()
-    or every id in conflict { (old @is_disputed).get(id) == true }
+  claim @kept_count() < (old self).kept_count()
+    or every id in conflict { (old @is_set_aside).get(id) == true }
 
   in_line_order = conflict.sorted()
   if @conflicts.has(in_line_order) { return }
@@ -212,9 +212,9 @@ fn Search.set_aside(edit self, conflict: [ClueId]) {
   // A memory that the documents rule out by itself is no reason to try the rest of its source's
   // account. Trying that sooner could change which other memories are set aside.
   is_ruled_out = @is_ruled_out(conflict)
-  prove every id, is_set_aside in @is_disputed {
-    if is_set_aside and conflict.has(id) {
-      is_ruled_out or @disputed_sources.has(@archive.clues[id].source)
+  prove every id, flag in @is_set_aside {
+    if flag and conflict.has(id) {
+      is_ruled_out or @tried_sources.has(@archive.clues[id].source)
     }
   }
 
@@ -223,51 +223,51 @@ fn Search.set_aside(edit self, conflict: [ClueId]) {
   @conflicts.push(in_line_order)
 
   for done, id in conflict {
-    invariant @is_disputed.size == old @is_disputed.size
-    invariant every other, is_set_aside in @is_disputed {
-      is_set_aside == ((old @is_disputed)[other] or conflict[..done].has(other))
+    invariant @is_set_aside.size == old @is_set_aside.size
+    invariant every other, flag in @is_set_aside {
+      flag == ((old @is_set_aside)[other] or conflict[..done].has(other))
     }
 
     invariant (old @versions).is_prefix_of(@versions)
-    invariant @is_disputed.count(is_set_aside => not is_set_aside) < (old self).undisputed_count()
-      or (@is_disputed == old @is_disputed
-        and (every member in conflict[..done] { (old @is_disputed).get(member) == true })
+    invariant @is_set_aside.count(flag => not flag) < (old self).kept_count()
+      or (@is_set_aside == old @is_set_aside
+        and (every member in conflict[..done] { (old @is_set_aside).get(member) == true })
         and every at, version in @versions {
           at < old @versions.size or can_agree(@calendar, @archive, @standing + version)
         })
 
     invariant every version in old @versions { @versions.has(version) }
-    invariant every known in old @disputed_sources { @disputed_sources.has(known) }
+    invariant every known in old @tried_sources { @tried_sources.has(known) }
     invariant every left_out in conflict[..done] {
       @versions.has(in_line_order.filter(member => member != left_out))
         and left_out < @archive.clues.size
-        and (@disputed_sources.has(@archive.clues[left_out].source) or is_ruled_out)
+        and (@tried_sources.has(@archive.clues[left_out].source) or is_ruled_out)
     }
 
-    @is_disputed[id] = true
+    @is_set_aside[id] = true
     @versions.push(in_line_order.filter(member => member != id))
     source = @archive.clues[id].source
-    if not is_ruled_out and @disputed_sources.add(source) {
+    if not is_ruled_out and @tried_sources.add(source) {
       @versions.push(clues_from(@archive, source))
     }
   }
 }
 
-// Sets conflicts aside until the undisputed clues leave room for the version. Clues are never
+// Sets conflicts aside until the kept clues leave room for the version. Clues are never
 // brought back, so the room stays.
 fn Search.make_room_for(edit self, version: [ClueId]) {
   claim @follows(old self)
   claim @has_room(version)
   claim @gains_on(old self)
-  claim @undisputed_count() < (old self).undisputed_count()
+  claim @kept_count() < (old self).kept_count()
     or @versions.size == old @versions.size
     or not can_agree(@calendar, @archive, @standing + version)
 
-  var is_assumed = @marks(version)
+  var is_assumed = @flags_for(version)
   loop {
-    decreases (@undisputed_count(), is_assumed.count(is_set => is_set))
+    decreases (@kept_count(), is_assumed.count(flag => flag))
     invariant @gains_on(old self)
-    invariant @undisputed_count() < (old self).undisputed_count()
+    invariant @kept_count() < (old self).kept_count()
       or @versions.size == old @versions.size
       or not can_agree(@calendar, @archive, @standing + version)
     invariant @follows(old self) and is_assumed.size == @archive.clues.size
@@ -277,7 +277,7 @@ fn Search.make_room_for(edit self, version: [ClueId]) {
 
     invariant every id in credible(version, @conflicts) { is_assumed[id] }
 
-    suspects = @order.filter(id => is_assumed[id] or not @is_disputed[id])
+    suspects = @order.filter(id => is_assumed[id] or not @is_set_aside[id])
     if @is_consistent(copy @standing + suspects[..]) {
       proof fewer_still_agree(@calendar, @archive, @believed_with(version), @standing + suspects)
       return
@@ -301,7 +301,7 @@ fn Search.make_room_for(edit self, version: [ClueId]) {
         invariant if done == 0 {
           is_assumed == was_assumed
         } else {
-          is_assumed.count(is_set => is_set) < was_assumed.count(is_set => is_set)
+          is_assumed.count(flag => flag) < was_assumed.count(flag => flag)
         }
 
         invariant every other in credible(version, @conflicts) { is_assumed[other] }
@@ -320,7 +320,7 @@ fn Search.try_versions(edit self) {
   var tried = 0
   spec var doubtful = @versions.size  // Versions after the first so many are consistent.
   while tried < @versions.size {
-    decreases (@undisputed_count(), max(doubtful - tried, 0), @versions.size - tried)
+    decreases (@kept_count(), max(doubtful - tried, 0), @versions.size - tried)
     invariant @agree_from(doubtful)
     invariant 0 <= tried <= @versions.size and @follows(old self)
 
@@ -333,11 +333,7 @@ fn Search.try_versions(edit self) {
       room_stays(earlier, self, @versions[at])
     }
 
-    spec doubtful = if @undisputed_count() < earlier.undisputed_count() {
-      @versions.size
-    } else {
-      doubtful
-    }
+    spec doubtful = if @kept_count() < earlier.kept_count() { @versions.size } else { doubtful }
 
     tried += 1
   }
@@ -348,20 +344,20 @@ fn Search.let_stand(edit self, everything: [ClueId]) {
   proved require @is_finished() and every id in everything { id < @archive.clues.size }
   proved require @standing.is_empty() and are_among(@order, everything)
   claim every id: ClueId {
-    @standing.has(id) == ((old @order).has(id) and not @is_disputed[id])
+    @standing.has(id) == ((old @order).has(id) and not @is_set_aside[id])
   }
 
   claim every id: ClueId {
     @order.has(id) == (everything.has(id) and not @standing.has(id))
   }
 
-  kept = @order.filter(id => not @is_disputed[id])
+  kept = @order.filter(id => not @is_set_aside[id])
   proof version_has_room(self, kept, [])
   prove every conflict in @conflicts { conflict_given(@calendar, @archive, kept, conflict) } by {
     conflicts_given_kept(self, kept, conflict)
   }
 
-  is_kept = @marks(kept)
+  is_kept = @flags_for(kept)
   @standing = kept
   @order = everything.filter(id => not is_kept[id])
 }
@@ -425,7 +421,7 @@ pub fn find_conflicts(calendar: Calendar, archive: Archive) -> Findings {
   conflicts = search.whole_conflicts()
   findings = Findings {
     conflicts,
-    undisputed: ids.filter(id => not search.is_disputed[id]),
+    kept: ids.filter(id => not search.is_set_aside[id]),
     standing: search.standing.sorted(),
   }
 

@@ -12,7 +12,7 @@ fn findings_in(lines: [Str]) -> Findings {
 
 test "two against one wins nothing" {
   expect findings_in(["Ann: [a] in 1952", "Bob: [a] in 1953", "Cy: [a] in 1953", "Di: [a] in May"])
-    == Findings { conflicts: [[0, 1], [0, 2]], undisputed: [3] }
+    == Findings { conflicts: [[0, 1], [0, 2]], kept: [3] }
 }
 
 test "a conflict can run through several events" {
@@ -21,7 +21,7 @@ test "a conflict can run through several events" {
     "Bob: [move] the spring after [mill]",
     "Bob: [fire] after [move]",
     "Cy: [move] in 1955",
-  ]) == Findings { conflicts: [[0, 1, 3]], undisputed: [2] }
+  ]) == Findings { conflicts: [[0, 1, 3]], kept: [2] }
 }
 
 test "a narrator's clues are tried together, even from different conflicts" {
@@ -33,12 +33,12 @@ test "a narrator's clues are tried together, even from different conflicts" {
     "Di: [c] 3 years after [a]",
     "Di: [c] before [b]",
   ])
-  expect findings.conflicts.has([0, 2, 4, 5]) and findings.undisputed == []
+  expect findings.conflicts.has([0, 2, 4, 5]) and findings.kept == []
 }
 
 test "a narrator can contradict herself, and a clue can be impossible alone" {
   expect findings_in(["Ann: [a] before [b]", "Ann: [b] before [a]", "Ann: [c] 99 years after [d]"])
-    == Findings { conflicts: [[0, 1], [2]], undisputed: [] }
+    == Findings { conflicts: [[0, 1], [2]], kept: [] }
 }
 
 fn agree(calendar: Calendar, archive: Archive, chosen: [ClueId]) -> Bool {
@@ -50,7 +50,7 @@ fn agree(calendar: Calendar, archive: Archive, chosen: [ClueId]) -> Bool {
 test "conflicts are real and minimal, and every other clue is kept" (lines: Lines) {
   calendar = sample_calendar()
   archive = archive_of(calendar, lines)
-  Findings { conflicts, undisputed, .. } = find_conflicts(calendar, archive)
+  Findings { conflicts, kept, .. } = find_conflicts(calendar, archive)
   for conflict in conflicts {
     expect not agree(calendar, archive, conflict)
     for left_out in conflict {
@@ -58,40 +58,40 @@ test "conflicts are real and minimal, and every other clue is kept" (lines: Line
     }
   }
 
-  expect agree(calendar, archive, undisputed)
+  expect agree(calendar, archive, kept)
   for id in 0..lines.size {
-    expect undisputed.has(id) != conflicts.any(conflict => conflict.has(id))
+    expect kept.has(id) != conflicts.any(conflict => conflict.has(id))
   }
 }
 
 test "there's room for every clue, every narrator and every side of a conflict" (lines: Lines) {
   calendar = sample_calendar()
   archive = archive_of(calendar, lines)
-  Findings { conflicts, undisputed, .. } = find_conflicts(calendar, archive)
+  Findings { conflicts, kept, .. } = find_conflicts(calendar, archive)
   ids = List.filled_by(lines.size, id => ClueId(id))
   for id, line in lines {
-    expect agree(calendar, archive, undisputed + [id])
+    expect agree(calendar, archive, kept + [id])
     testimony = ids.filter(other => lines[other].narrator == line.narrator)
-    expect agree(calendar, archive, undisputed + testimony) == agree(calendar, archive, testimony)
+    expect agree(calendar, archive, kept + testimony) == agree(calendar, archive, testimony)
   }
 
   for conflict in conflicts {
     for left_out in conflict {
-      expect agree(calendar, archive, undisputed + conflict.filter(id => id != left_out))
+      expect agree(calendar, archive, kept + conflict.filter(id => id != left_out))
     }
   }
 }
 
-fn undisputed_texts(calendar: Calendar, lines: [Line]) -> List<Text> {
+fn kept_texts(calendar: Calendar, lines: [Line]) -> List<Text> {
   findings = find_conflicts(calendar, archive_of(calendar, lines))
-  findings.undisputed.map(id => lines[id].text()).sorted()
+  findings.kept.map(id => lines[id].text()).sorted()
 }
 
 test "being entered first is no advantage" (lines: Lines, seed: u8) {
   calendar = sample_calendar()
   var shuffled = copy lines, rng = random.new(seed)
   rng.shuffle(edit shuffled)
-  expect undisputed_texts(calendar, shuffled) == undisputed_texts(calendar, lines)
+  expect kept_texts(calendar, shuffled) == kept_texts(calendar, lines)
 }
 
 fn renamed(lines: [Str], name: Str, new_name: Str) -> Findings {
@@ -108,7 +108,7 @@ test "where conflicts overlap, a name doesn't decide whose clues are set aside" 
     "Di: [c] in 1955",
   ]
 
-  expect findings_in(lines).undisputed == []
+  expect findings_in(lines).kept == []
   expect renamed(lines, each("[a]", "[b]", "[c]"), each("[0]", "[z]")) == findings_in(lines)
 }
 
@@ -132,8 +132,8 @@ const tied_lines = [
 
 // This is a limit of the search, which NOTES.md allows. Both answers keep every rule.
 test "names break a tie between clues that have the same phrase" {
-  expect findings_in(tied_lines).undisputed == []
-  expect renamed(tied_lines, "[c]", "[z]").undisputed == [3]
+  expect findings_in(tied_lines).kept == []
+  expect renamed(tied_lines, "[c]", "[z]").kept == [3]
 }
 
 test "a capital letter doesn't break that tie" {
@@ -197,12 +197,12 @@ test "a memory that a document rules out takes no other memory with it" {
     "Ann: [a] in 1953",
     "Bob: [a] in 1952",
     "Star: [a] in May",
-  ]) == Findings { conflicts: [[0, 1], [0, 3]], undisputed: [0, 2], standing: [0] }
+  ]) == Findings { conflicts: [[0, 1], [0, 3]], kept: [0, 2], standing: [0] }
 }
 
 test "a document settles nothing between memories that it allows" {
   expect findings_in(["Star: [a] in 1952 (documented)", "Ann: [a] in May", "Bob: [a] in June"])
-    == Findings { conflicts: [[1, 2]], undisputed: [0], standing: [0] }
+    == Findings { conflicts: [[1, 2]], kept: [0], standing: [0] }
 }
 
 test "no memory settles a quarrel between documents" {
@@ -211,7 +211,7 @@ test "no memory settles a quarrel between documents" {
     "Globe: [a] in 1953 (documented)",
     "Ann: [a] in 1953",
     "Bob: [a] in 1953",
-  ]) == Findings { conflicts: [[0, 1], [0, 2], [0, 3]], undisputed: [] }
+  ]) == Findings { conflicts: [[0, 1], [0, 2], [0, 3]], kept: [] }
 }
 
 test "a memory that two documents rule out is in one conflict" {
@@ -219,7 +219,7 @@ test "a memory that two documents rule out is in one conflict" {
     "Star: [a] in May 1952 (documented)",
     "Globe: [a] in 1952 (documented)",
     "Ann: [a] in 1953",
-  ]) == Findings { conflicts: [[1, 2]], undisputed: [0, 1], standing: [0, 1] }
+  ]) == Findings { conflicts: [[1, 2]], kept: [0, 1], standing: [0, 1] }
 }
 
 test "documents are weighed as if they were the whole file" (lines: MarkedLines) {
@@ -227,7 +227,7 @@ test "documents are weighed as if they were the whole file" (lines: MarkedLines)
   findings = find_conflicts(calendar, marked_archive(calendar, lines))
   documents = List.filled_by(lines.size, id => ClueId(id)).filter(id => lines[id].is_documented)
   alone = find_conflicts(calendar, archive_of(calendar, documents.map(id => lines[id].line)))
-  expect findings.standing == alone.undisputed.map(at => documents[at])
+  expect findings.standing == alone.kept.map(at => documents[at])
   for quarrel in alone.conflicts {
     expect findings.conflicts.has(quarrel.map(at => documents[at]))
   }
@@ -269,14 +269,14 @@ test "a memory that a document rules out costs nothing in its narrator's other c
     "Bob: [fire] 10 days after [move]",
   ]
 
-  expect findings_in(lines + ["Ann: [auction] in 1950"]).undisputed == findings_in(lines).undisputed
+  expect findings_in(lines + ["Ann: [auction] in 1950"]).kept == findings_in(lines).kept
 }
 
 test "a memory that a document rules out changes nothing, however the others overlap" (seed: u32) {
   var rng = random.new(seed)
   tangle = lines_with_different_phrases(edit rng).map(line => line.text()).join("\n")
-  expected = findings_in([auction_notice, tangle]).undisputed
+  expected = findings_in([auction_notice, tangle]).kept
   for name in ["ann", "bob", "cy", "di"] {
-    expect findings_in([auction_notice, tangle, "{name}: [auction] in 1950"]).undisputed == expected
+    expect findings_in([auction_notice, tangle, "{name}: [auction] in 1950"]).kept == expected
   }
 }

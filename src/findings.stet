@@ -8,13 +8,10 @@ import ./archive { Archive, ClueId }
 import ./calendar { Calendar }
 
 // Each conflict is a set of clues that can't all be true, though they could without any one of
-// them. `undisputed` has every other clue, and every standing one. All are in the order of their
+// them. It may have standing clues. `kept` has the clues that the timeline uses, which are the
+// standing ones and those in no conflict. The rest are *set aside*. All are in the order of their
 // lines.
-pub data Findings {
-  conflicts: List<List<ClueId>>,
-  undisputed: List<ClueId>,
-  standing: List<ClueId> = [],
-}
+pub data Findings { conflicts: List<List<ClueId>>, kept: List<ClueId>, standing: List<ClueId> = [] }
 
 // The clues can't all be true, though they could without any one of them.
 pub spec fn is_conflict(calendar: Calendar, archive: Archive, members: [ClueId]) -> Bool {
@@ -33,7 +30,7 @@ pub spec fn credible(version: [ClueId], conflicts: [List<ClueId>]) -> [ClueId] {
 // A clue is set aside just when it's a recollection in a conflict that's shown.
 pub spec fn Findings.account_for(self, archive: Archive) -> Bool {
   every id: ClueId {
-    @undisputed.has(id)
+    @kept.has(id)
       == (id < archive.clues.size
         and (@standing.has(id) or every conflict in @conflicts { not conflict.has(id) }))
   }
@@ -62,7 +59,7 @@ pub spec fn Findings.allow_each_side(self, calendar: Calendar, archive: Archive)
   every conflict in @conflicts {
     every left_out in conflict {
       @standing.has(left_out)
-        or can_agree(calendar, archive, @undisputed + conflict.filter(id => id != left_out))
+        or can_agree(calendar, archive, @kept + conflict.filter(id => id != left_out))
     }
   }
 }
@@ -71,8 +68,8 @@ pub spec fn Findings.allow_each_side(self, calendar: Calendar, archive: Archive)
 // other points.
 pub spec fn Findings.allow_source(self, calendar: Calendar, archive: Archive, source: Str) -> Bool {
   said = @standing + testimony(archive, source)
-  can_agree(calendar, archive, @undisputed + credible(said, @conflicts))
-    and if can_agree(calendar, archive, said) { can_agree(calendar, archive, @undisputed + said) }
+  can_agree(calendar, archive, @kept + credible(said, @conflicts))
+    and if can_agree(calendar, archive, said) { can_agree(calendar, archive, @kept + said) }
 }
 
 pub spec fn Findings.are_fair(self, calendar: Calendar, archive: Archive) -> Bool {
@@ -81,7 +78,7 @@ pub spec fn Findings.are_fair(self, calendar: Calendar, archive: Archive) -> Boo
     and @account_for(archive)
     and stand(archive, @standing, @conflicts)
     // The clues that are kept agree, and there's a conflict just when the clues can't all be true.
-    and can_agree(calendar, archive, @undisputed)
+    and can_agree(calendar, archive, @kept)
     and @conflicts.is_empty() == can_agree(calendar, archive, all_clues(archive))
     // Nobody is found to be wrong, unless by what stands.
     and @allow_each_side(calendar, archive)

@@ -39,7 +39,7 @@ fn reasons_for(archive: Archive, side: Side, found: Bound?) -> List<Text> {
   rows
 }
 
-// `own_clues` are the undisputed clues that begin with the event. Those behind neither bound are
+// `own_clues` are the kept clues that begin with the event. Those behind neither bound are
 // listed too, since they may rule out days inside the range, and so that no clue goes unprinted.
 fn evidence(archive: Archive, range: Range, own_clues: [ClueId]) -> Text {
   earliest = reasons_for(archive, :earliest, range.earliest)
@@ -78,7 +78,7 @@ pub fn write_report(calendar: Calendar, archive: Archive, findings: Findings) ->
   documented = ranges_from(calendar, archive, findings.standing)
   disputes = group_conflicts(archive.clues.size, findings.conflicts, Set.of(findings.standing))
   numbers = dispute_numbers(archive, disputes)
-  by_event = findings.undisputed.group_by(id => archive.clues[id].event)
+  by_event = findings.kept.group_by(id => archive.clues[id].event)
 
   var text = "TIMELINE\n"
   for event in in_date_order(archive, ranges) {

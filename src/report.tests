@@ -13,8 +13,8 @@ test "every clue is printed with its source, and a disputed one only among the c
   (timeline, conflicts) = report.cut_text("\nCONFLICTS\n")
   for id, line in lines {
     credit = "line {id + 1}, {line.narrator.name}:"
-    expect timeline.contains(credit) == findings.undisputed.has(id)
-    expect (conflicts else "").contains(credit) != findings.undisputed.has(id)
+    expect timeline.contains(credit) == findings.kept.has(id)
+    expect (conflicts else "").contains(credit) != findings.kept.has(id)
   }
 }
 

@@ -36,8 +36,8 @@ fn clues_about(archive: Archive, shown: [ClueId]) -> List<ClueId> {
   var is_named = List.filled(archive.events.size, false)
   for done, id in shown {
     invariant every member in shown[..done] { member < archive.clues.size }
-    invariant every event, is_marked in is_named {
-      is_marked == any member in shown[..done] { names(archive.clues[member], event) }
+    invariant every event, flag in is_named {
+      flag == any member in shown[..done] { names(archive.clues[member], event) }
     }
 
     clue = archive.clues[id]

@@ -129,8 +129,8 @@ pub fn timeline_of(calendar: Calendar, archive: Archive, findings: Findings) -> 
     if satisfy(calendar, archive, dates, all_clues(archive)) { fit(dates, result) }
   }
 
-  // The ranges come from the undisputed clues, which are all of them if they agree.
-  claim are_exact(calendar, archive, findings.undisputed, result)
+  // The ranges come from the kept clues, which are all of them if they agree.
+  claim are_exact(calendar, archive, findings.kept, result)
   claim if can_agree(calendar, archive, all_clues(archive)) {
     are_exact(calendar, archive, all_clues(archive), result)
   }
@@ -153,25 +153,25 @@ pub fn timeline_of(calendar: Calendar, archive: Archive, findings: Findings) -> 
     have_room(calendar, archive, findings.standing + [id], result)
   }
 
-  ranges = ranges_from(calendar, archive, findings.undisputed)
+  ranges = ranges_from(calendar, archive, findings.kept)
   prove every clue in archive.clues {
     have_room(calendar, archive, findings.standing + testimony(archive, clue.source), ranges)
   } by {
     said = findings.standing + testimony(archive, clue.source)
-    room_carries_over(calendar, archive, findings.undisputed, said, ranges)
+    room_carries_over(calendar, archive, findings.kept, said, ranges)
   }
 
   prove every id in all_clues(archive) {
     have_room(calendar, archive, findings.standing + [id], ranges)
   } by {
     clue_has_room(calendar, archive, findings, id)
-    room_carries_over(calendar, archive, findings.undisputed, findings.standing + [id], ranges)
+    room_carries_over(calendar, archive, findings.kept, findings.standing + [id], ranges)
   }
 
   prove if can_agree(calendar, archive, all_clues(archive)) {
     are_exact(calendar, archive, all_clues(archive), ranges)
   } by {
-    same_clues_same_ranges(calendar, archive, findings.undisputed, all_clues(archive), ranges)
+    same_clues_same_ranges(calendar, archive, findings.kept, all_clues(archive), ranges)
   }
 
   ranges

@@ -38,10 +38,10 @@ test "clues narrow in both directions, and a side with no date stays open" {
 test "the clues behind a bound are enough to give it" (lines: Lines, side: Side) {
   calendar = sample_calendar()
   archive = archive_of(calendar, lines)
-  undisputed = find_conflicts(calendar, archive).undisputed
-  for event, found in bounds_from(calendar, archive, side, undisputed) {
+  kept = find_conflicts(calendar, archive).kept
+  for event, found in bounds_from(calendar, archive, side, kept) {
     bound = found else continue
-    expect bound.reasons.all(id => undisputed.has(id))
+    expect bound.reasons.all(id => kept.has(id))
     expect narrow_by(calendar, archive, side, bound.reasons).days[event] == bound.day
   }
 }
@@ -52,7 +52,7 @@ test "a clue that isn't set aside never widens a range, even if others conflict"
 ) {
   calendar = sample_calendar()
   longer = archive_of(calendar, lines + [added])
-  if not find_conflicts(calendar, longer).undisputed.has(lines.size) { return }
+  if not find_conflicts(calendar, longer).kept.has(lines.size) { return }
 
   after = timeline(calendar, longer)
   for event, before in timeline(calendar, archive_of(calendar, lines)) {

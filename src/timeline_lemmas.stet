@@ -57,10 +57,10 @@ proof fn room_carries_over(
 proof fn clue_has_room(calendar: Calendar, archive: Archive, findings: Findings, id: ClueId) {
   require findings.are_fair(calendar, archive) and id < archive.clues.size
   claim if can_agree(calendar, archive, findings.standing + [id]) {
-    can_agree(calendar, archive, findings.undisputed + (findings.standing + [id]))
+    can_agree(calendar, archive, findings.kept + (findings.standing + [id]))
   }
 
-  kept = findings.undisputed
+  kept = findings.kept
   fewer_still_agree(calendar, archive, kept + (findings.standing + [id]), kept + [id])
   if not kept.has(id)
       and findings.conflicts.first_where(members => members.has(id)) is some(conflict) {
