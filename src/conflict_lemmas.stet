@@ -5,12 +5,12 @@ proof fn order_is_ignored(
   calendar: Calendar,
   archive: Archive,
   given: [ClueId],
-  conflict: [ClueId],
+  clash: [ClueId],
   reordered: [ClueId],
 ) {
-  require conflict_given(calendar, archive, given, conflict)
-  require are_among(conflict, reordered) and are_among(reordered, conflict)
-  claim conflict_given(calendar, archive, given, reordered)
+  require is_clash(calendar, archive, given, clash)
+  require are_among(clash, reordered) and are_among(reordered, clash)
+  claim is_clash(calendar, archive, given, reordered)
 
   prove every left_out in reordered {
     can_agree(calendar, archive, given + reordered.filter(id => id != left_out))
@@ -19,19 +19,14 @@ proof fn order_is_ignored(
       calendar,
       archive,
       given + reordered.filter(id => id != left_out),
-      given + conflict.filter(id => id != left_out),
+      given + clash.filter(id => id != left_out),
     )
   }
 }
 
-proof fn conflict_has_a_clue(
-  calendar: Calendar,
-  archive: Archive,
-  given: [ClueId],
-  conflict: [ClueId],
-) {
-  require can_agree(calendar, archive, given) and conflict_given(calendar, archive, given, conflict)
-  claim conflict.size > 0
+proof fn clash_has_a_clue(calendar: Calendar, archive: Archive, given: [ClueId], clash: [ClueId]) {
+  require can_agree(calendar, archive, given) and is_clash(calendar, archive, given, clash)
+  claim clash.size > 0
 }
 
 // The clue is possible by itself, but not if the standing ones are true.
@@ -39,58 +34,55 @@ spec fn rule_out(calendar: Calendar, archive: Archive, standing: [ClueId], id: C
   can_agree(calendar, archive, [id]) and not can_agree(calendar, archive, standing + [id])
 }
 
-// The conflict has just these recollections, and perhaps some standing clues.
-spec fn completes(conflict: [ClueId], recollections: [ClueId], standing: [ClueId]) -> Bool {
-  are_among(recollections, conflict)
-    and every id in conflict { recollections.has(id) or standing.has(id) }
+// The conflict has just the clash's clues, and perhaps some standing clues.
+spec fn completes(conflict: [ClueId], clash: [ClueId], standing: [ClueId]) -> Bool {
+  are_among(clash, conflict) and every id in conflict { clash.has(id) or standing.has(id) }
 }
 
 proof fn ruled_out_alone(
   calendar: Calendar,
   archive: Archive,
   standing: [ClueId],
-  conflict: [ClueId],
+  clash: [ClueId],
   id: ClueId,
 ) {
-  require conflict_given(calendar, archive, standing, conflict) and conflict.has(id)
-  claim every other in conflict {
-    other == id or not rule_out(calendar, archive, standing, id)
-  } by {
+  require is_clash(calendar, archive, standing, clash) and clash.has(id)
+  claim every other in clash { other == id or not rule_out(calendar, archive, standing, id) } by {
     if other != id {
       fewer_still_agree(
         calendar,
         archive,
         standing + [id],
-        standing + conflict.filter(member => member != other),
+        standing + clash.filter(member => member != other),
       )
     }
   }
 }
 
-// Each conflict that was found is shown, with standing clues only if it needs them, and no other
-// is.
+// Each clash has become a conflict, with standing clues only if it needs them, and there's no other
+// conflict.
 spec fn are_completed(
   calendar: Calendar,
   archive: Archive,
   standing: [ClueId],
-  found: [List<ClueId>],
-  shown: [List<ClueId>],
+  clashes: [List<ClueId>],
+  conflicts: [List<ClueId>],
 ) -> Bool {
-  (every recollections in found {
-    any conflict in shown {
-      completes(conflict, recollections, standing)
-        and (can_agree(calendar, archive, recollections) or completes(conflict, recollections, []))
+  (every clash in clashes {
+    any conflict in conflicts {
+      completes(conflict, clash, standing)
+        and (can_agree(calendar, archive, clash) or completes(conflict, clash, []))
     }
   })
-    and every conflict in shown {
+    and every conflict in conflicts {
       is_conflict(calendar, archive, conflict)
-        and any recollections in found { completes(conflict, recollections, standing) }
+        and any clash in clashes { completes(conflict, clash, standing) }
     }
 }
 
 // What stands, and the clues being weighed that are kept or are credible in the version.
 spec fn Search.believed_with(self, version: [ClueId]) -> [ClueId] {
-  @standing + @order.filter(id => not @is_set_aside[id] or credible(version, @conflicts).has(id))
+  @standing + @order.filter(id => not @is_set_aside[id] or credible(version, @clashes).has(id))
 }
 
 spec fn Search.has_room(self, version: [ClueId]) -> Bool {
@@ -99,11 +91,11 @@ spec fn Search.has_room(self, version: [ClueId]) -> Bool {
 }
 
 proof fn less_is_credible(version: [ClueId], fewer: [List<ClueId>], more: [List<ClueId>]) {
-  require every conflict in fewer { more.has(conflict) }
+  require every clash in fewer { more.has(clash) }
   claim are_among(credible(version, more), credible(version, fewer))
 }
 
-// Setting more conflicts aside never takes room away.
+// Setting more clashes aside never takes room away.
 proof fn room_stays(earlier: Search, later: Search, version: [ClueId]) {
   require later.follows(earlier) and earlier.has_room(version)
   require identical(later.calendar, earlier.calendar) and identical(later.archive, earlier.archive)
@@ -118,10 +110,10 @@ proof fn room_stays(earlier: Search, later: Search, version: [ClueId]) {
   )
 }
 
-// The search only ever adds conflicts and versions.
+// The search only ever adds clashes and versions.
 spec fn Search.follows(self, earlier: Search) -> Bool {
   earlier.versions.is_prefix_of(@versions)
-    and every conflict in earlier.conflicts { @conflicts.has(conflict) }
+    and every clash in earlier.clashes { @clashes.has(clash) }
 }
 
 spec fn Search.kept_count(self) -> Int { @is_set_aside.count(flag => not flag) }
@@ -154,11 +146,11 @@ spec fn Search.ends_in(self, findings: Findings) -> Bool {
     and (every id: ClueId {
       findings.kept.has(id) == (id < @archive.clues.size and not @is_set_aside[id])
     })
-    and (every found in @conflicts {
-      any shown in findings.conflicts { completes(shown, found, @standing) }
+    and (every clash in @clashes {
+      any conflict in findings.conflicts { completes(conflict, clash, @standing) }
     })
-    and (every shown in findings.conflicts {
-      any found in @conflicts { completes(shown, found, @standing) }
+    and (every conflict in findings.conflicts {
+      any clash in @clashes { completes(conflict, clash, @standing) }
     })
 }
 
@@ -172,19 +164,19 @@ spec fn Search.keeps(self, kept: [ClueId]) -> Bool {
 proof fn version_has_room(search: Search, kept: [ClueId], version: [ClueId]) {
   require search.is_finished() and any tried in search.versions { tried == version }
   require search.keeps(kept) and are_among(version, search.standing + search.order)
-  claim can_agree(search.calendar, search.archive, kept + credible(version, search.conflicts))
+  claim can_agree(search.calendar, search.archive, kept + credible(version, search.clashes))
   claim if can_agree(search.calendar, search.archive, search.standing + version) {
     can_agree(search.calendar, search.archive, kept + version)
   }
 
-  Search { calendar, archive, standing, conflicts, .. } = search
+  Search { calendar, archive, standing, clashes, .. } = search
   agreed = search.believed_with(version)
-  fewer_still_agree(calendar, archive, kept + credible(version, conflicts), agreed)
+  fewer_still_agree(calendar, archive, kept + credible(version, clashes), agreed)
   if can_agree(calendar, archive, standing + version) {
-    // It can't hold a whole conflict, so all of it is credible.
-    prove every conflict in conflicts { not are_among(conflict, version) } by {
-      if are_among(conflict, version) {
-        fewer_still_agree(calendar, archive, standing + conflict, standing + version)
+    // It can't hold a whole clash, so all of it is credible.
+    prove every clash in clashes { not are_among(clash, version) } by {
+      if are_among(clash, version) {
+        fewer_still_agree(calendar, archive, standing + clash, standing + version)
       }
     }
 
@@ -192,18 +184,18 @@ proof fn version_has_room(search: Search, kept: [ClueId], version: [ClueId]) {
   }
 }
 
-// Each side of a conflict has room, so none of its clues is needless if the kept ones are true.
-proof fn conflicts_given_kept(search: Search, kept: [ClueId], conflict: List<ClueId>) {
-  require search.is_finished() and search.conflicts.has(conflict)
+// Each side of a clash has room, so none of its clues is needless if the kept ones are true.
+proof fn clash_given_kept(search: Search, kept: [ClueId], clash: List<ClueId>) {
+  require search.is_finished() and search.clashes.has(clash)
   require search.keeps(kept) and are_among(search.standing, kept)
-  claim conflict_given(search.calendar, search.archive, kept, conflict)
+  claim is_clash(search.calendar, search.archive, kept, clash)
 
   Search { calendar, archive, standing, .. } = search
-  fewer_still_agree(calendar, archive, standing + conflict, kept + conflict)
-  prove every left_out in conflict {
-    can_agree(calendar, archive, kept + conflict.filter(id => id != left_out))
+  fewer_still_agree(calendar, archive, standing + clash, kept + clash)
+  prove every left_out in clash {
+    can_agree(calendar, archive, kept + clash.filter(id => id != left_out))
   } by {
-    version_has_room(search, kept, conflict.filter(id => id != left_out))
+    version_has_room(search, kept, clash.filter(id => id != left_out))
   }
 }
 
@@ -211,48 +203,31 @@ proof fn completed_is_conflict(
   calendar: Calendar,
   archive: Archive,
   standing: [ClueId],
-  recollections: [ClueId],
+  clash: [ClueId],
   documents: [ClueId],
-  whole: [ClueId],
+  conflict: [ClueId],
 ) {
-  require conflict_given(calendar, archive, standing, recollections)
-  require conflict_given(calendar, archive, recollections, documents)
+  require is_clash(calendar, archive, standing, clash)
+  require is_clash(calendar, archive, clash, documents)
   require are_among(documents, standing)
-  require every id: ClueId {
-    whole.has(id) == (recollections.has(id) or documents.has(id))
-  }
+  require every id: ClueId { conflict.has(id) == (clash.has(id) or documents.has(id)) }
 
-  claim is_conflict(calendar, archive, whole)
-  claim documents.is_empty() or can_agree(calendar, archive, recollections)
+  claim is_conflict(calendar, archive, conflict)
+  claim documents.is_empty() or can_agree(calendar, archive, clash)
 
   if documents.first() is some(first) {
-    fewer_still_agree(
-      calendar,
-      archive,
-      recollections,
-      recollections + documents.filter(id => id != first),
-    )
+    fewer_still_agree(calendar, archive, clash, clash + documents.filter(id => id != first))
   }
 
-  fewer_still_agree(calendar, archive, recollections + documents, whole)
-  prove every left_out in whole {
-    can_agree(calendar, archive, whole.filter(id => id != left_out))
+  fewer_still_agree(calendar, archive, clash + documents, conflict)
+  prove every left_out in conflict {
+    can_agree(calendar, archive, conflict.filter(id => id != left_out))
   } by {
-    others = whole.filter(id => id != left_out)
-    if recollections.has(left_out) {
-      fewer_still_agree(
-        calendar,
-        archive,
-        others,
-        standing + recollections.filter(id => id != left_out),
-      )
+    others = conflict.filter(id => id != left_out)
+    if clash.has(left_out) {
+      fewer_still_agree(calendar, archive, others, standing + clash.filter(id => id != left_out))
     } else {
-      fewer_still_agree(
-        calendar,
-        archive,
-        others,
-        recollections + documents.filter(id => id != left_out),
-      )
+      fewer_still_agree(calendar, archive, others, clash + documents.filter(id => id != left_out))
     }
   }
 }
@@ -264,38 +239,38 @@ proof fn no_conflict_is_missed(search: Search, findings: Findings) {
   claim findings.conflicts.is_empty()
     == can_agree(search.calendar, search.archive, all_clues(search.archive))
 
-  Search { calendar, archive, standing, conflicts, .. } = search
+  Search { calendar, archive, standing, clashes, .. } = search
   version_has_room(search, findings.kept, [])
-  if conflicts.is_empty() {
+  if clashes.is_empty() {
     fewer_still_agree(calendar, archive, all_clues(archive), findings.kept)
   } else {
-    fewer_still_agree(calendar, archive, standing + conflicts[0], all_clues(archive))
+    fewer_still_agree(calendar, archive, standing + clashes[0], all_clues(archive))
   }
 }
 
-proof fn sides_have_room(search: Search, findings: Findings, shown: List<ClueId>) {
-  require search.ends_in(findings) and findings.conflicts.has(shown)
-  claim every left_out in shown {
+proof fn sides_have_room(search: Search, findings: Findings, conflict: List<ClueId>) {
+  require search.ends_in(findings) and findings.conflicts.has(conflict)
+  claim every left_out in conflict {
     findings.standing.has(left_out)
       or can_agree(
         search.calendar,
         search.archive,
-        findings.kept + shown.filter(id => id != left_out),
+        findings.kept + conflict.filter(id => id != left_out),
       )
   }
 
-  Search { calendar, archive, standing, conflicts, .. } = search
+  Search { calendar, archive, standing, clashes, .. } = search
   kept = findings.kept
-  found = conflicts.first_where(conflict => completes(shown, conflict, standing)) else return
-  conflicts_given_kept(search, kept, found)
-  prove every left_out in found {
-    can_agree(calendar, archive, kept + shown.filter(id => id != left_out))
+  clash = clashes.first_where(members => completes(conflict, members, standing)) else return
+  clash_given_kept(search, kept, clash)
+  prove every left_out in clash {
+    can_agree(calendar, archive, kept + conflict.filter(id => id != left_out))
   } by {
     fewer_still_agree(
       calendar,
       archive,
-      kept + shown.filter(id => id != left_out),
-      kept + found.filter(id => id != left_out),
+      kept + conflict.filter(id => id != left_out),
+      kept + clash.filter(id => id != left_out),
     )
   }
 }
@@ -304,45 +279,45 @@ proof fn each_side_has_room(search: Search, findings: Findings) {
   require search.ends_in(findings)
   claim findings.allow_each_side(search.calendar, search.archive)
 
-  prove every shown in findings.conflicts {
-    every left_out in shown {
+  prove every conflict in findings.conflicts {
+    every left_out in conflict {
       findings.standing.has(left_out)
         or can_agree(
           search.calendar,
           search.archive,
-          findings.kept + shown.filter(id => id != left_out),
+          findings.kept + conflict.filter(id => id != left_out),
         )
     }
   } by {
-    sides_have_room(search, findings, shown)
+    sides_have_room(search, findings, conflict)
   }
 }
 
-// If a source wasn't tried, each of its clues is either kept or is a conflict by itself.
+// If a source wasn't tried, each of its clues is either kept or is a clash by itself.
 proof fn untried_source_has_room(search: Search, findings: Findings, source: Str) {
   require search.ends_in(findings) and not search.tried_sources.has(source)
 
   spec said = testimony(search.archive, source)
-  claim can_agree(search.calendar, search.archive, findings.kept + credible(said, search.conflicts))
+  claim can_agree(search.calendar, search.archive, findings.kept + credible(said, search.clashes))
   claim if can_agree(search.calendar, search.archive, search.standing + said) {
     can_agree(search.calendar, search.archive, findings.kept + said)
   }
 
-  Search { calendar, archive, standing, conflicts, .. } = search
+  Search { calendar, archive, standing, clashes, .. } = search
   kept = findings.kept
-  prove every conflict in conflicts {
-    every id in conflict {
+  prove every clash in clashes {
+    every id in clash {
       if said.has(id) {
-        are_among(conflict, said) and not can_agree(calendar, archive, standing + said)
+        are_among(clash, said) and not can_agree(calendar, archive, standing + said)
       }
     }
   } by {
-    ruled_out_alone(calendar, archive, standing, conflict, id)
+    ruled_out_alone(calendar, archive, standing, clash, id)
     fewer_still_agree(calendar, archive, standing + [id], standing + said)
   }
 
   no_conflict_is_missed(search, findings)
-  fewer_still_agree(calendar, archive, kept + credible(said, conflicts), kept)
+  fewer_still_agree(calendar, archive, kept + credible(said, clashes), kept)
   if can_agree(calendar, archive, standing + said) {
     fewer_still_agree(calendar, archive, kept + said, kept)
   }
@@ -356,10 +331,10 @@ proof fn source_has_room(search: Search, findings: Findings, source: Str) {
   Findings { conflicts, kept, standing } = findings
   said = testimony(archive, source)
   believed = credible(standing + said, conflicts)
-  prove every found in search.conflicts {
-    if are_among(found, said) {
-      any shown in conflicts {
-        are_among(found, shown) and are_among(shown, standing + said)
+  prove every clash in search.clashes {
+    if are_among(clash, said) {
+      any conflict in conflicts {
+        are_among(clash, conflict) and are_among(conflict, standing + said)
       }
     }
   }
@@ -370,7 +345,7 @@ proof fn source_has_room(search: Search, findings: Findings, source: Str) {
     untried_source_has_room(search, findings, source)
   }
 
-  fewer_still_agree(calendar, archive, kept + believed, kept + credible(said, search.conflicts))
+  fewer_still_agree(calendar, archive, kept + believed, kept + credible(said, search.clashes))
   fewer_still_agree(calendar, archive, search.standing + said, standing + said)
   fewer_still_agree(calendar, archive, kept + (standing + said), kept + said)
 }
@@ -381,11 +356,11 @@ proof fn kept_documents_stand(search: Search, kept: [ClueId]) {
     kept.has(id) == (search.order.has(id) and not search.is_set_aside[id])
   }
 
-  claim stand(search.archive, kept, search.conflicts)
+  claim stand(search.archive, kept, search.clashes)
 }
 
-// The first run's conflicts are shown as they were found, since they need no standing clue.
-proof fn quarrels_are_shown(
+// The first run's clashes are conflicts as they are, since they need no standing clue.
+proof fn quarrels_are_conflicts(
   archive: Archive,
   standing: [ClueId],
   quarrels: [List<ClueId>],
@@ -394,7 +369,7 @@ proof fn quarrels_are_shown(
   require stand(archive, standing, quarrels)
   require every id: ClueId { findings.standing.has(id) == standing.has(id) }
   require every quarrel in quarrels {
-    any shown in findings.conflicts { completes(shown, quarrel, []) }
+    any conflict in findings.conflicts { completes(conflict, quarrel, []) }
   }
 
   claim stand(archive, findings.standing, findings.conflicts)

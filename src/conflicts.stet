@@ -1,13 +1,14 @@
 // Finds the clues that conflict, and sets all of them aside, so that the timeline takes no side.
-//
-// Setting aside one conflict isn't enough. If Ann says 1952 and both Bob and Cy say 1953, dropping
-// Ann and Bob would leave Cy to win. So each *version* of what was set aside is tried against the
-// clues that remain, and whatever contradicts it is set aside too. A version is a conflict less any
-// one of its clues, or all that one source says.
+// findings.stet says what's promised of the result.
 //
 // The search is run twice. The first run weighs just the documented clues, and those that it keeps
-// then *stand*. The second takes those as true, and weighs all the others, which are the
-// *recollections*.
+// then stand. The second takes those as true, and weighs the recollections. So what it finds are
+// *clashes*, which are conflicts without their standing clues. Those are added at the end.
+//
+// Setting aside one clash isn't enough. If Ann says 1952 and both Bob and Cy say 1953, dropping Ann
+// and Bob would leave Cy to win. So each *version* of what was set aside is tried against the clues
+// that are kept, and whatever contradicts it is set aside too. A version is a clash less any one of
+// its clues, or all that one source says.
 //
 // Every choice here depends only on which sets of clues are consistent, and on an order that comes
 // from their words. So moving a line changes nothing, and nor does adding a clue that's in no
@@ -23,12 +24,7 @@ import ./findings { Findings, credible, is_conflict, is_documented, stand }
 import ./guesses { Guess }
 
 // The members can't all be true if the given clues are, though they could without any one of them.
-spec fn conflict_given(
-  calendar: Calendar,
-  archive: Archive,
-  given: [ClueId],
-  members: [ClueId],
-) -> Bool {
+spec fn is_clash(calendar: Calendar, archive: Archive, given: [ClueId], members: [ClueId]) -> Bool {
   not can_agree(calendar, archive, given + members) and every left_out in members {
     can_agree(calendar, archive, given + members.filter(id => id != left_out))
   }
@@ -41,9 +37,9 @@ type Search {
   standing: List<ClueId> = [],
   is_set_aside: List<Bool>,
   guess: Guess,
-  conflicts: List<List<ClueId>> = [],   // without their standing clues
+  clashes: List<List<ClueId>> = [],
   versions: List<List<ClueId>> = [[]],  // The first assumes nothing.
-  tried_sources: Set<Text> = Set(),
+  tried_sources: Set<Text> = Set(),     // All that each of them says is a version.
 
   // Sets of clues that are known to be inconsistent. Some take long to find so a second time.
   contradictions: List<List<ClueId>> = [],
@@ -53,15 +49,15 @@ type Search {
   claim can_agree(@calendar, @archive, @standing)
   claim identical(@guess.calendar, @calendar) and identical(@guess.archive, @archive)
   claim every known in @contradictions { not can_agree(@calendar, @archive, known) }
-  claim every conflict in @conflicts {
-    conflict_given(@calendar, @archive, @standing, conflict) and are_among(conflict, @order)
+  claim every clash in @clashes {
+    is_clash(@calendar, @archive, @standing, clash) and are_among(clash, @order)
   }
   claim every id, flag in @is_set_aside {
-    flag == any conflict in @conflicts { conflict.has(id) }
+    flag == any clash in @clashes { clash.has(id) }
   }
-  claim every conflict in @conflicts {
-    every left_out in conflict {
-      @versions.has(conflict.filter(id => id != left_out))
+  claim every clash in @clashes {
+    every left_out in clash {
+      @versions.has(clash.filter(id => id != left_out))
         and left_out < @archive.clues.size
         and (@tried_sources.has(@archive.clues[left_out].source)
           or rule_out(@calendar, @archive, @standing, left_out))
@@ -112,12 +108,12 @@ fn Search.is_consistent(edit self, chosen: [ClueId]) -> Bool {
   true
 }
 
-// Finds the conflict that ends soonest among the suspects, with the given clues taken as true. Each
+// Finds the clash that ends soonest among the suspects, with the given clues taken as true. Each
 // round finds the shortest run of them that's inconsistent with the members so far, whose last clue
 // has to be a member too.
-fn Search.first_conflict(edit self, given: [ClueId], suspects: [ClueId]) -> List<ClueId> {
+fn Search.first_clash(edit self, given: [ClueId], suspects: [ClueId]) -> List<ClueId> {
   proved require not can_agree(@calendar, @archive, given + suspects)
-  claim conflict_given(@calendar, @archive, given, result) and are_among(result, suspects)
+  claim is_clash(@calendar, @archive, given, result) and are_among(result, suspects)
 
   var members = List<ClueId>(), inconsistent_run = suspects.size
   while @is_consistent(given + copy members) {
@@ -182,63 +178,63 @@ fn clues_from(archive: Archive, source: Str) -> List<ClueId> {
     .filter(id => archive.clues[id].source == source)
 }
 
-// The conflict is one recollection, which would be possible but for what stands.
-fn Search.is_ruled_out(edit self, conflict: [ClueId]) -> Bool {
-  proved require conflict_given(@calendar, @archive, @standing, conflict)
-  claim every id in conflict { result == rule_out(@calendar, @archive, @standing, id) }
+// The clash is one recollection, which would be possible but for what stands.
+fn Search.is_ruled_out(edit self, clash: [ClueId]) -> Bool {
+  proved require is_clash(@calendar, @archive, @standing, clash)
+  claim every id in clash { result == rule_out(@calendar, @archive, @standing, id) }
 
-  first = conflict[0]
-  proof ruled_out_alone(@calendar, @archive, @standing, conflict, first)
-  prove every id in conflict {
+  first = clash[0]
+  proof ruled_out_alone(@calendar, @archive, @standing, clash, first)
+  prove every id in clash {
     id == first or not rule_out(@calendar, @archive, @standing, id)
   } by {
-    ruled_out_alone(@calendar, @archive, @standing, conflict, id)
+    ruled_out_alone(@calendar, @archive, @standing, clash, id)
   }
 
   not @is_consistent(@standing + [first]) and @is_consistent([first])
 }
 
-fn Search.set_aside(edit self, conflict: [ClueId]) {
-  proved require conflict_given(@calendar, @archive, @standing, conflict)
-  proved require are_among(conflict, @order)
-  claim @follows(old self) and @conflicts.has(conflict.sorted())
+fn Search.set_aside(edit self, clash: [ClueId]) {
+  proved require is_clash(@calendar, @archive, @standing, clash)
+  proved require are_among(clash, @order)
+  claim @follows(old self) and @clashes.has(clash.sorted())
   claim @gains_on(old self)
   claim @kept_count() < (old self).kept_count()
-    or every id in conflict { (old @is_set_aside).get(id) == true }
+    or every id in clash { (old @is_set_aside).get(id) == true }
 
-  in_line_order = conflict.sorted()
-  if @conflicts.has(in_line_order) { return }
+  in_line_order = clash.sorted()
+  if @clashes.has(in_line_order) { return }
 
   // A memory that the documents rule out by itself is no reason to try the rest of its source's
   // account. Trying that sooner could change which other memories are set aside.
-  is_ruled_out = @is_ruled_out(conflict)
+  is_ruled_out = @is_ruled_out(clash)
   prove every id, flag in @is_set_aside {
-    if flag and conflict.has(id) {
+    if flag and clash.has(id) {
       is_ruled_out or @tried_sources.has(@archive.clues[id].source)
     }
   }
 
-  prove every id: ClueId { in_line_order.has(id) == conflict.has(id) }
-  proof order_is_ignored(@calendar, @archive, @standing, conflict, in_line_order)
-  @conflicts.push(in_line_order)
+  prove every id: ClueId { in_line_order.has(id) == clash.has(id) }
+  proof order_is_ignored(@calendar, @archive, @standing, clash, in_line_order)
+  @clashes.push(in_line_order)
 
-  for done, id in conflict {
+  for done, id in clash {
     invariant @is_set_aside.size == old @is_set_aside.size
     invariant every other, flag in @is_set_aside {
-      flag == ((old @is_set_aside)[other] or conflict[..done].has(other))
+      flag == ((old @is_set_aside)[other] or clash[..done].has(other))
     }
 
     invariant (old @versions).is_prefix_of(@versions)
     invariant @is_set_aside.count(flag => not flag) < (old self).kept_count()
       or (@is_set_aside == old @is_set_aside
-        and (every member in conflict[..done] { (old @is_set_aside).get(member) == true })
+        and (every member in clash[..done] { (old @is_set_aside).get(member) == true })
         and every at, version in @versions {
           at < old @versions.size or can_agree(@calendar, @archive, @standing + version)
         })
 
     invariant every version in old @versions { @versions.has(version) }
     invariant every known in old @tried_sources { @tried_sources.has(known) }
-    invariant every left_out in conflict[..done] {
+    invariant every left_out in clash[..done] {
       @versions.has(in_line_order.filter(member => member != left_out))
         and left_out < @archive.clues.size
         and (@tried_sources.has(@archive.clues[left_out].source) or is_ruled_out)
@@ -253,8 +249,8 @@ fn Search.set_aside(edit self, conflict: [ClueId]) {
   }
 }
 
-// Sets conflicts aside until the kept clues leave room for the version. Clues are never
-// brought back, so the room stays.
+// Sets clashes aside until the kept clues leave room for the version. Clues are never brought back,
+// so the room stays.
 fn Search.make_room_for(edit self, version: [ClueId]) {
   claim @follows(old self)
   claim @has_room(version)
@@ -275,7 +271,7 @@ fn Search.make_room_for(edit self, version: [ClueId]) {
       if is_assumed[id] { version.has(id) }
     }
 
-    invariant every id in credible(version, @conflicts) { is_assumed[id] }
+    invariant every id in credible(version, @clashes) { is_assumed[id] }
 
     suspects = @order.filter(id => is_assumed[id] or not @is_set_aside[id])
     if @is_consistent(copy @standing + suspects[..]) {
@@ -283,28 +279,28 @@ fn Search.make_room_for(edit self, version: [ClueId]) {
       return
     }
 
-    conflict = @first_conflict(copy @standing, suspects)
-    spec earlier = @conflicts
-    @set_aside(conflict)
-    proof less_is_credible(version, earlier, @conflicts)
-    prove every id in credible(version, @conflicts) { is_assumed[id] }
+    clash = @first_clash(copy @standing, suspects)
+    spec earlier = @clashes
+    @set_aside(clash)
+    proof less_is_credible(version, earlier, @clashes)
+    prove every id in credible(version, @clashes) { is_assumed[id] }
 
     // A source that contradicts itself or what stands can only be believed on its other points.
-    if conflict.all(id => is_assumed[id]) {
-      proof fewer_still_agree(@calendar, @archive, @standing + conflict, @standing + version)
-      proof conflict_has_a_clue(@calendar, @archive, @standing, conflict)
+    if clash.all(id => is_assumed[id]) {
+      proof fewer_still_agree(@calendar, @archive, @standing + clash, @standing + version)
+      proof clash_has_a_clue(@calendar, @archive, @standing, clash)
       spec was_assumed = is_assumed
-      prove are_among(conflict.sorted(), version)
-      prove every id in conflict { conflict.sorted().has(id) }
-      prove every id in credible(version, @conflicts) { not conflict.has(id) }
-      for done, id in conflict {
+      prove are_among(clash.sorted(), version)
+      prove every id in clash { clash.sorted().has(id) }
+      prove every id in credible(version, @clashes) { not clash.has(id) }
+      for done, id in clash {
         invariant if done == 0 {
           is_assumed == was_assumed
         } else {
           is_assumed.count(flag => flag) < was_assumed.count(flag => flag)
         }
 
-        invariant every other in credible(version, @conflicts) { is_assumed[other] }
+        invariant every other in credible(version, @clashes) { is_assumed[other] }
 
         is_assumed[id] = false
       }
@@ -353,8 +349,8 @@ fn Search.let_stand(edit self, everything: [ClueId]) {
 
   kept = @order.filter(id => not @is_set_aside[id])
   proof version_has_room(self, kept, [])
-  prove every conflict in @conflicts { conflict_given(@calendar, @archive, kept, conflict) } by {
-    conflicts_given_kept(self, kept, conflict)
+  prove every clash in @clashes { is_clash(@calendar, @archive, kept, clash) } by {
+    clash_given_kept(self, kept, clash)
   }
 
   is_kept = @flags_for(kept)
@@ -362,30 +358,30 @@ fn Search.let_stand(edit self, everything: [ClueId]) {
   @order = everything.filter(id => not is_kept[id])
 }
 
-// Adds the standing clues that it takes to show that these recollections conflict.
-fn Search.with_documents(edit self, recollections: [ClueId]) -> List<ClueId> {
-  proved require conflict_given(@calendar, @archive, @standing, recollections)
-  claim is_conflict(@calendar, @archive, result) and completes(result, recollections, @standing)
-  claim can_agree(@calendar, @archive, recollections) or completes(result, recollections, [])
+// Makes a conflict of a clash, by adding the standing clues that it takes.
+fn Search.with_documents(edit self, clash: [ClueId]) -> List<ClueId> {
+  proved require is_clash(@calendar, @archive, @standing, clash)
+  claim is_conflict(@calendar, @archive, result) and completes(result, clash, @standing)
+  claim can_agree(@calendar, @archive, clash) or completes(result, clash, [])
 
-  proof fewer_still_agree(@calendar, @archive, @standing + recollections, recollections + @standing)
-  documents = @first_conflict(recollections, @standing)
-  conflict = (recollections + documents[..]).sorted()
-  proof completed_is_conflict(@calendar, @archive, @standing, recollections, documents, conflict)
+  proof fewer_still_agree(@calendar, @archive, @standing + clash, clash + @standing)
+  documents = @first_clash(clash, @standing)
+  conflict = (clash + documents[..]).sorted()
+  proof completed_is_conflict(@calendar, @archive, @standing, clash, documents, conflict)
   conflict
 }
 
-fn Search.whole_conflicts(edit self) -> List<List<ClueId>> {
-  claim are_completed(@calendar, @archive, @standing, @conflicts, result)
+fn Search.complete_clashes(edit self) -> List<List<ClueId>> {
+  claim are_completed(@calendar, @archive, @standing, @clashes, result)
 
-  var whole = List<List<ClueId>>()
-  for done, recollections in copy @conflicts {
-    invariant are_completed(@calendar, @archive, @standing, @conflicts[..done], whole)
+  var conflicts = List<List<ClueId>>()
+  for done, clash in copy @clashes {
+    invariant are_completed(@calendar, @archive, @standing, @clashes[..done], conflicts)
 
-    whole.push(@with_documents(recollections))
+    conflicts.push(@with_documents(clash))
   }
 
-  whole.sorted()
+  conflicts.sorted()
 }
 
 // Where conflicts overlap, this order decides which of them are found. So it goes by what a clue
@@ -409,7 +405,7 @@ pub fn find_conflicts(calendar: Calendar, archive: Archive) -> Findings {
   var search = Search(calendar, archive, order.filter(id => archive.clues[id].is_documented))
   prove every id: ClueId { search.order.has(id) == is_documented(archive, id) }
   search.try_versions()
-  spec quarrels = search.conflicts
+  spec quarrels = search.clashes
   prove every quarrel in quarrels { not can_agree(calendar, archive, quarrel) }
   spec first_run = search
 
@@ -418,7 +414,7 @@ pub fn find_conflicts(calendar: Calendar, archive: Archive) -> Findings {
   search.try_versions()
 
   spec finished = search
-  conflicts = search.whole_conflicts()
+  conflicts = search.complete_clashes()
   findings = Findings {
     conflicts,
     kept: ids.filter(id => not search.is_set_aside[id]),
@@ -426,7 +422,7 @@ pub fn find_conflicts(calendar: Calendar, archive: Archive) -> Findings {
   }
 
   proof no_conflict_is_missed(finished, findings)
-  proof quarrels_are_shown(archive, finished.standing, quarrels, findings)
+  proof quarrels_are_conflicts(archive, finished.standing, quarrels, findings)
   proof each_side_has_room(finished, findings)
   prove every clue in archive.clues { findings.allow_source(calendar, archive, clue.source) } by {
     source_has_room(finished, findings, clue.source)

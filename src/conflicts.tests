@@ -182,13 +182,13 @@ test "retyping a name changes no conflict, nor what's set aside" (lines: Lines, 
   expect findings_in([mixed]) == findings_in([plain])
 }
 
-test "clues that are taken as true are never members of a conflict" {
+test "clues that are taken as true are never members of a clash" {
   calendar = sample_calendar()
   archive = read_archive(calendar, "Ann: [a] in 1952\nBob: [a] in 1953\nCy: [a] in May 1952")
   var search = Search(calendar, archive, [0, 1, 2])
-  expect search.first_conflict([], [0, 1, 2]) == [1, 0]
-  expect search.first_conflict([2], [0, 1]) == [1]
-  expect search.first_conflict([0, 1], [2]) == []
+  expect search.first_clash([], [0, 1, 2]) == [1, 0]
+  expect search.first_clash([2], [0, 1]) == [1]
+  expect search.first_clash([0, 1], [2]) == []
 }
 
 test "a memory that a document rules out takes no other memory with it" {

@@ -27,7 +27,7 @@ pub spec fn credible(version: [ClueId], conflicts: [List<ClueId>]) -> [ClueId] {
   )
 }
 
-// A clue is set aside just when it's a recollection in a conflict that's shown.
+// A clue is set aside just when it's a recollection in a listed conflict.
 pub spec fn Findings.account_for(self, archive: Archive) -> Bool {
   every id: ClueId {
     @kept.has(id)

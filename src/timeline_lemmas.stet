@@ -53,7 +53,7 @@ proof fn room_carries_over(
   claim have_room(calendar, archive, said, ranges)
 }
 
-// A disputed clue is on some side of its conflict, unless it's the only recollection there.
+// A clue that's set aside is on some side of its conflict, unless it's the only recollection there.
 proof fn clue_has_room(calendar: Calendar, archive: Archive, findings: Findings, id: ClueId) {
   require findings.are_fair(calendar, archive) and id < archive.clues.size
   claim if can_agree(calendar, archive, findings.standing + [id]) {
