@@ -28,6 +28,12 @@ pub spec fn all_clues(archive: Archive) -> [ClueId] {
   range_list(0, archive.clues.size).map(id => ClueId(id))
 }
 
+pub fn clue_ids(archive: Archive) -> List<ClueId> {
+  claim result == all_clues(archive)
+
+  List.filled_by(archive.clues.size, id => ClueId(id))
+}
+
 // All that one narrator or document says.
 pub spec fn testimony(archive: Archive, source: Str) -> [ClueId] {
   claim every id: ClueId {

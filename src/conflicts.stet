@@ -16,7 +16,7 @@
 part conflict_lemmas
 
 import ./agreement {
-  all_clues, are_among, can_agree, fewer_still_agree, narrow_by, satisfy, testimony,
+  all_clues, are_among, can_agree, clue_ids, fewer_still_agree, narrow_by, satisfy, testimony,
 }
 import ./archive { Archive, ClueId }
 import ./calendar { Calendar, Day }
@@ -173,9 +173,7 @@ fn Search.first_clash(edit self, given: [ClueId], suspects: [ClueId]) -> List<Cl
 fn clues_from(archive: Archive, source: Str) -> List<ClueId> {
   claim result == testimony(archive, source)
 
-  List
-    .filled_by(archive.clues.size, id => ClueId(id))
-    .filter(id => archive.clues[id].source == source)
+  clue_ids(archive).filter(id => archive.clues[id].source == source)
 }
 
 // The clash is one recollection, which would be possible but for what stands.
@@ -400,7 +398,7 @@ pub fn find_conflicts(calendar: Calendar, archive: Archive) -> Findings {
   claim result.are_fair(calendar, archive)
   claim terminates
 
-  ids = List.filled_by(archive.clues.size, id => ClueId(id))
+  ids = clue_ids(archive)
   order = in_search_order(archive, ids)
   var search = Search(calendar, archive, order.filter(id => archive.clues[id].is_documented))
   prove every id: ClueId { search.order.has(id) == is_documented(archive, id) }

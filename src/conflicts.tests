@@ -68,7 +68,7 @@ test "there's room for every clue, every narrator and every side of a conflict" 
   calendar = sample_calendar()
   archive = archive_of(calendar, lines)
   Findings { conflicts, kept, .. } = find_conflicts(calendar, archive)
-  ids = List.filled_by(lines.size, id => ClueId(id))
+  ids = clue_ids(archive)
   for id, line in lines {
     expect agree(calendar, archive, kept + [id])
     testimony = ids.filter(other => lines[other].narrator == line.narrator)
@@ -155,7 +155,7 @@ test "how a clue is typed never changes when it's tried" (lines: Lines, seed: u8
   twice = lines + lines.map(line => Line { ..line, event: :mill, narrator: :bob })  // to make ties
   var rng = random.new(seed)
   archive = read_archive(calendar, twice.map(line => retyped(edit rng, line)).join("\n"))
-  ids = List.filled_by(twice.size, id => ClueId(id))
+  ids = clue_ids(archive)
   expect in_search_order(archive, ids) == in_search_order(archive_of(calendar, twice), ids)
 }
 

@@ -15,39 +15,39 @@ const max_sweeps = 20
 pub type Guess {
   pub readonly calendar: read Calendar,
   pub readonly archive: read Archive,
-  clues_about: List<List<ClueId>>,  // for each event
+  clues_by_event: List<List<ClueId>>,
   dates: List<Day>,
   is_met: List<Bool>,  // for each clue, whether the dates are known to satisfy it
 }
   claim @dates.size == @archive.events.size and are_in(@calendar, @dates)
-  claim @clues_about.size == @dates.size and @is_met.size == @archive.clues.size
-  claim every id, clue in @archive.clues { is_listed(@clues_about, id, clue.meaning) }
+  claim @clues_by_event.size == @dates.size and @is_met.size == @archive.clues.size
+  claim every id, clue in @archive.clues { is_listed(@clues_by_event, id, clue.meaning) }
   claim every id, clue in @archive.clues {
     if @is_met[id] { is_solution(@calendar, @dates, clue.meaning) }
   }
 
 // The clue is listed under both ends of each of these constraints.
-spec fn is_listed(clues_about: [List<ClueId>], id: ClueId, meaning: [Constraint]) -> Bool {
+spec fn is_listed(clues_by_event: [List<ClueId>], id: ClueId, meaning: [Constraint]) -> Bool {
   every constraint in meaning {
-    is_about(constraint, clues_about.size)
-      and clues_about[moved_by(constraint, :earliest)].has(id)
-      and clues_about[moved_by(constraint, :latest)].has(id)
+    is_about(constraint, clues_by_event.size)
+      and clues_by_event[moved_by(constraint, :earliest)].has(id)
+      and clues_by_event[moved_by(constraint, :latest)].has(id)
   }
 }
 
 pub fn Guess.new(calendar: Calendar, archive: Archive) -> Guess {
-  var clues_about = List.filled(archive.events.size, List<ClueId>())
+  var clues_by_event = List.filled(archive.events.size, List<ClueId>())
   for id, clue in archive.clues {
     for constraint in clue.meaning {
-      clues_about[moved_by(constraint, :earliest)].push(id)
-      clues_about[moved_by(constraint, :latest)].push(id)
+      clues_by_event[moved_by(constraint, :earliest)].push(id)
+      clues_by_event[moved_by(constraint, :latest)].push(id)
     }
   }
 
   Guess {
     calendar,
     archive,
-    clues_about,
+    clues_by_event,
     dates: List.filled(archive.events.size, Day(0)),
     is_met: List.filled(archive.clues.size, false),
   }
@@ -63,7 +63,7 @@ pub fn Guess.restart_from(edit self, take dates: List<Day>) {
 fn Guess.move(edit self, event: Event, day: Day) {
   proved require day <= @calendar.last_day()
 
-  for id in @clues_about[event] { @is_met[id] = false }
+  for id in @clues_by_event[event] { @is_met[id] = false }
   @dates[event] = day
 }
 

@@ -1,5 +1,5 @@
 import random
-import ./agreement { narrow_by }
+import ./agreement { clue_ids, narrow_by }
 import ./clues { read_archive }
 import ./samples { Lines, archive_of, sample_calendar }
 
@@ -27,7 +27,7 @@ test "a guess that fits satisfies the clues, whatever it was asked before" (
   archive = archive_of(calendar, lines)
   var guess = Guess(calendar, archive), rng = random.new(seed)
   for _ in 0..20 {
-    chosen = List.filled_by(lines.size, id => ClueId(id)).filter(_ => rng.below(3) == 0)
+    chosen = clue_ids(archive).filter(_ => rng.below(3) == 0)
     if guess.fit(chosen) {
       for id in chosen {
         expect archive.clues[id].meaning.all(part => part.holds(calendar, guess.dates))

@@ -1,5 +1,5 @@
 // Finds where to look for a typing slip, among the clues that are shown under one number.
-import ./agreement { all_clues, are_among, can_agree, fewer_still_agree, narrow_by }
+import ./agreement { all_clues, are_among, can_agree, clue_ids, fewer_still_agree, narrow_by }
 import ./archive { Archive, Clue, ClueId }
 import ./calendar { Calendar }
 
@@ -29,7 +29,7 @@ spec fn may_be_slip(calendar: Calendar, archive: Archive, shown: [ClueId], slip:
   can_agree(calendar, archive, neighborhood(archive, shown).filter(id => id != slip))
 }
 
-fn clues_about(archive: Archive, shown: [ClueId]) -> List<ClueId> {
+fn nearby_clues(archive: Archive, shown: [ClueId]) -> List<ClueId> {
   claim are_among(shown, all_clues(archive))
   claim every id: ClueId { result.has(id) == neighborhood(archive, shown).has(id) }
 
@@ -45,7 +45,7 @@ fn clues_about(archive: Archive, shown: [ClueId]) -> List<ClueId> {
     if clue.other is some(other) { is_named[other] = true }
   }
 
-  List.filled_by(archive.clues.size, id => ClueId(id)).filter(id => {
+  clue_ids(archive).filter(id => {
     clue = archive.clues[id]
     is_named[clue.event] or (clue.other is some(other) and is_named[other])
   })
@@ -57,7 +57,7 @@ fn possible_slips(calendar: Calendar, archive: Archive, shown: [ClueId]) -> List
     result.has(id) == (shown.has(id) and may_be_slip(calendar, archive, shown, id))
   }
 
-  nearby = clues_about(archive, shown)
+  nearby = nearby_clues(archive, shown)
   var slips = List<ClueId>(), contradictions = List<List<ClueId>>()
   for done, suspect in shown {
     invariant every known in contradictions {
