@@ -116,7 +116,7 @@ spec fn Search.follows(self, earlier: Search) -> Bool {
     and every clash in earlier.clashes { @clashes.has(clash) }
 }
 
-spec fn Search.kept_count(self) -> Int { @is_set_aside.count(flag => not flag) }
+spec fn Search.kept_count(self) -> Int { count_unlike(@is_set_aside, true) }
 
 // The versions from this position on all agree with what stands.
 spec fn Search.agree_from(self, start: Int) -> Bool {
@@ -129,6 +129,71 @@ spec fn Search.agree_from(self, start: Int) -> Bool {
 spec fn Search.gains_on(self, earlier: Search) -> Bool {
   @kept_count() < earlier.kept_count()
     or (@is_set_aside == earlier.is_set_aside and @agree_from(earlier.versions.size))
+}
+
+// Trying a consistent version adds no others, unless it sets another clue aside.
+spec fn Search.gains_by_trying(self, earlier: Search, version: [ClueId]) -> Bool {
+  @kept_count() < earlier.kept_count()
+    or @versions.size == earlier.versions.size
+    or not can_agree(@calendar, @archive, @standing + version)
+}
+
+// All that's credible in the version is assumed, and no clue that's being weighed from outside it.
+spec fn Search.assumes(self, is_assumed: [Bool], version: [ClueId]) -> Bool {
+  is_assumed.size == @archive.clues.size
+    and (every id in @order {
+      if is_assumed[id] { version.has(id) }
+    })
+    and every id in credible(version, @clashes) { id < is_assumed.size and is_assumed[id] }
+}
+
+// A new clash makes nothing more credible. If it lies within the version, the version is
+// inconsistent, and the clash's clues needn't be assumed any longer.
+proof fn still_assumes(
+  search: Search,
+  earlier: [List<ClueId>],
+  is_assumed: [Bool],
+  version: [ClueId],
+  clash: [ClueId],
+) {
+  require is_clash(search.calendar, search.archive, search.standing, clash)
+  require search.clashes.has(clash.sorted())
+    and every known in earlier { search.clashes.has(known) }
+  require every id in credible(version, earlier) { id < is_assumed.size and is_assumed[id] }
+  claim every id in credible(version, search.clashes) { id < is_assumed.size and is_assumed[id] }
+  claim clash.size > 0
+  claim if are_among(clash, version) {
+    not can_agree(search.calendar, search.archive, search.standing + version)
+      and every id in credible(version, search.clashes) { not clash.has(id) }
+  }
+
+  Search { calendar, archive, standing, clashes, .. } = search
+  less_is_credible(version, earlier, clashes)
+  clash_has_a_clue(calendar, archive, standing, clash)
+  if are_among(clash, version) {
+    fewer_still_agree(calendar, archive, standing + clash, standing + version)
+    prove are_among(clash.sorted(), version)
+    prove every id in clash { clash.sorted().has(id) }
+  }
+}
+
+// The clash is still one in the order of its lines. If its clues are all set aside already, then
+// none of its sources is new.
+proof fn can_set_aside(search: Search, clash: [ClueId], is_ruled_out: Bool) {
+  require is_clash(search.calendar, search.archive, search.standing, clash)
+  require every id in clash {
+    is_ruled_out == rule_out(search.calendar, search.archive, search.standing, id)
+  }
+
+  claim is_clash(search.calendar, search.archive, search.standing, clash.sorted())
+  claim every id: ClueId { clash.sorted().has(id) == clash.has(id) }
+  claim every id, flag in search.is_set_aside {
+    if flag and clash.has(id) {
+      is_ruled_out or search.tried_sources.has(search.archive.clues[id].source)
+    }
+  }
+
+  order_is_ignored(search.calendar, search.archive, search.standing, clash, clash.sorted())
 }
 
 // Every version has been tried.

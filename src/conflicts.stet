@@ -21,6 +21,7 @@ import ./agreement {
 import ./archive { Archive, ClueId }
 import ./calendar { Calendar, Day }
 import ./findings { Findings, credible, is_conflict, is_documented, stand }
+import ./flags { count_unlike, flags_for, set_flags }
 import ./guesses { Guess }
 
 // The members can't all be true if the given clues are, though they could without any one of them.
@@ -79,19 +80,10 @@ fn Search.new(calendar: Calendar, archive: Archive, take order: List<ClueId>) ->
   }
 }
 
-fn Search.flags_for(self, chosen: [ClueId]) -> List<Bool> {
-  claim result.size == @archive.clues.size and every id in chosen { id < result.size }
-  claim every id, flag in result { flag == chosen.has(id) }
-
-  var is_chosen = List.filled(@archive.clues.size, false)
-  for id in chosen { is_chosen[id] = true }
-  is_chosen
-}
-
 fn Search.is_consistent(edit self, chosen: [ClueId]) -> Bool {
   claim result == can_agree(@calendar, @archive, chosen)
 
-  is_chosen = @flags_for(chosen)
+  is_chosen = flags_for(@archive, chosen)
   prove every known in @contradictions {
     if are_among(known, chosen) { not can_agree(@calendar, @archive, chosen) }
   }
@@ -192,6 +184,43 @@ fn Search.is_ruled_out(edit self, clash: [ClueId]) -> Bool {
   not @is_consistent(@standing + [first]) and @is_consistent([first])
 }
 
+// Adds the versions that a clash brings to light. They're the clash less each of its clues and,
+// with `tries_sources`, all that's said by each of its sources that's new.
+fn add_versions(
+  edit versions: List<List<ClueId>>,
+  edit tried_sources: Set<Text>,
+  archive: Archive,
+  clash: [ClueId],
+  tries_sources: Bool,
+) {
+  claim (old versions).is_prefix_of(versions)
+  claim every source in old tried_sources { tried_sources.has(source) }
+  claim every source in tried_sources {
+    (old tried_sources).has(source)
+      or any version in versions { version == testimony(archive, source) }
+  }
+
+  claim every left_out in clash {
+    versions.has(clash.sorted().filter(id => id != left_out))
+      and left_out < archive.clues.size
+      and (tried_sources.has(archive.clues[left_out].source) or not tries_sources)
+  }
+
+  claim (tries_sources
+      and any id in clash { not (old tried_sources).has(archive.clues[id].source) })
+    or every at, version in versions {
+      at < old versions.size
+        or any left_out in clash { version == clash.sorted().filter(id => id != left_out) }
+    }
+
+  in_line_order = clash.sorted()
+  for id in clash {
+    versions.push(in_line_order.filter(member => member != id))
+    source = archive.clues[id].source
+    if tries_sources and tried_sources.add(source) { versions.push(clues_from(archive, source)) }
+  }
+}
+
 fn Search.set_aside(edit self, clash: [ClueId]) {
   proved require is_clash(@calendar, @archive, @standing, clash)
   proved require are_among(clash, @order)
@@ -206,45 +235,16 @@ fn Search.set_aside(edit self, clash: [ClueId]) {
   // A memory that the documents rule out by itself is no reason to try the rest of its source's
   // account. Trying that sooner could change which other memories are set aside.
   is_ruled_out = @is_ruled_out(clash)
-  prove every id, flag in @is_set_aside {
-    if flag and clash.has(id) {
-      is_ruled_out or @tried_sources.has(@archive.clues[id].source)
-    }
-  }
-
-  prove every id: ClueId { in_line_order.has(id) == clash.has(id) }
-  proof order_is_ignored(@calendar, @archive, @standing, clash, in_line_order)
+  proof can_set_aside(self, clash, is_ruled_out)
   @clashes.push(in_line_order)
-
-  for done, id in clash {
-    invariant @is_set_aside.size == old @is_set_aside.size
-    invariant every other, flag in @is_set_aside {
-      flag == ((old @is_set_aside)[other] or clash[..done].has(other))
-    }
-
-    invariant (old @versions).is_prefix_of(@versions)
-    invariant @is_set_aside.count(flag => not flag) < (old self).kept_count()
-      or (@is_set_aside == old @is_set_aside
-        and (every member in clash[..done] { (old @is_set_aside).get(member) == true })
-        and every at, version in @versions {
-          at < old @versions.size or can_agree(@calendar, @archive, @standing + version)
-        })
-
-    invariant every version in old @versions { @versions.has(version) }
-    invariant every known in old @tried_sources { @tried_sources.has(known) }
-    invariant every left_out in clash[..done] {
-      @versions.has(in_line_order.filter(member => member != left_out))
-        and left_out < @archive.clues.size
-        and (@tried_sources.has(@archive.clues[left_out].source) or is_ruled_out)
-    }
-
-    @is_set_aside[id] = true
-    @versions.push(in_line_order.filter(member => member != id))
-    source = @archive.clues[id].source
-    if not is_ruled_out and @tried_sources.add(source) {
-      @versions.push(clues_from(@archive, source))
-    }
-  }
+  set_flags(edit @is_set_aside, clash, true)
+  add_versions(
+    edit @versions,
+    edit @tried_sources,
+    @archive,
+    clash,
+    tries_sources: not is_ruled_out,
+  )
 }
 
 // Sets clashes aside until the kept clues leave room for the version. Clues are never brought back,
@@ -253,23 +253,13 @@ fn Search.make_room_for(edit self, version: [ClueId]) {
   claim @follows(old self)
   claim @has_room(version)
   claim @gains_on(old self)
-  claim @kept_count() < (old self).kept_count()
-    or @versions.size == old @versions.size
-    or not can_agree(@calendar, @archive, @standing + version)
+  claim @gains_by_trying(old self, version)
 
-  var is_assumed = @flags_for(version)
+  var is_assumed = flags_for(@archive, version)
   loop {
-    decreases (@kept_count(), is_assumed.count(flag => flag))
-    invariant @gains_on(old self)
-    invariant @kept_count() < (old self).kept_count()
-      or @versions.size == old @versions.size
-      or not can_agree(@calendar, @archive, @standing + version)
-    invariant @follows(old self) and is_assumed.size == @archive.clues.size
-    invariant every id in @order {
-      if is_assumed[id] { version.has(id) }
-    }
-
-    invariant every id in credible(version, @clashes) { is_assumed[id] }
+    decreases (@kept_count(), count_unlike(is_assumed, false))
+    invariant @follows(old self) and @gains_on(old self) and @gains_by_trying(old self, version)
+    invariant @assumes(is_assumed, version)
 
     suspects = @order.filter(id => is_assumed[id] or not @is_set_aside[id])
     if @is_consistent(copy @standing + suspects[..]) {
@@ -280,29 +270,10 @@ fn Search.make_room_for(edit self, version: [ClueId]) {
     clash = @first_clash(copy @standing, suspects)
     spec earlier = @clashes
     @set_aside(clash)
-    proof less_is_credible(version, earlier, @clashes)
-    prove every id in credible(version, @clashes) { is_assumed[id] }
+    proof still_assumes(self, earlier, is_assumed, version, clash)
 
     // A source that contradicts itself or what stands can only be believed on its other points.
-    if clash.all(id => is_assumed[id]) {
-      proof fewer_still_agree(@calendar, @archive, @standing + clash, @standing + version)
-      proof clash_has_a_clue(@calendar, @archive, @standing, clash)
-      spec was_assumed = is_assumed
-      prove are_among(clash.sorted(), version)
-      prove every id in clash { clash.sorted().has(id) }
-      prove every id in credible(version, @clashes) { not clash.has(id) }
-      for done, id in clash {
-        invariant if done == 0 {
-          is_assumed == was_assumed
-        } else {
-          is_assumed.count(flag => flag) < was_assumed.count(flag => flag)
-        }
-
-        invariant every other in credible(version, @clashes) { is_assumed[other] }
-
-        is_assumed[id] = false
-      }
-    }
+    if clash.all(id => is_assumed[id]) { set_flags(edit is_assumed, clash, false) }
   }
 }
 
@@ -351,7 +322,7 @@ fn Search.let_stand(edit self, everything: [ClueId]) {
     clash_given_kept(self, kept, clash)
   }
 
-  is_kept = @flags_for(kept)
+  is_kept = flags_for(@archive, kept)
   @standing = kept
   @order = everything.filter(id => not is_kept[id])
 }
