@@ -13,6 +13,9 @@ pub data Clue {
   is_documented: Bool,
 }
 
+// Says where the clue is and whose it is, as in "line 3, Ann (tape 1):".
+pub fn Clue.heading(self) -> Text { "line {@line}, {@credit}:" }
+
 // Each event's name is as it was first typed, and its key is the same however it's typed.
 pub data Archive { events: List<Text>, event_keys: List<Text>, clues: List<Clue> }
 

@@ -52,7 +52,7 @@ fn column_of(archive: Archive, ids: [ClueId], width: Int) -> List<Text> {
   for id in ids {
     clue = archive.clues[id]
     if not rows.is_empty() { rows.push("") }
-    rows.append(wrap("line {clue.line}, {clue.credit}:", width))
+    rows.append(wrap(clue.heading(), width))
     rows.append(wrap(clue.statement, width))
   }
 
@@ -78,31 +78,27 @@ fn without(calendar: Calendar, archive: Archive, conflict: [ClueId], left_out: C
   "Without line {clue.line}, the others give [{archive.events[clue.event]}] {try range.describe(calendar)}."
 }
 
-// Writes two or more items as "3, 7 and 9".
-fn listed(items: [Text]) -> Text {
-  last = items.size - 1
-  "{items[..last].join(", ")} and {items[last]}"
+// Writes the numbers of the clues' lines, as "3" or "3, 7 and 9".
+fn line_numbers(archive: Archive, ids: [ClueId]) -> Text {
+  lines = ids.map(id => "{archive.clues[id].line}")
+  last = lines.size - 1
+  if last == 0 { lines[0] } else { "{lines[..last].join(", ")} and {lines[last]}" }
 }
 
 fn where_to_look(archive: Archive, named: [ClueId]) -> Text {
-  lines = named.map(id => "{archive.clues[id].line}")
-  left_out = match lines {
-    [] => return ""
-    [only] => "line {only}"
-    else => "any one of lines {listed(lines)}"
-  }
-
-  "{indent}Without {left_out}, the other clues about these events agree.\n"
+  if named.is_empty() { return "" }
+  left_out = if named.size == 1 { "line" } else { "any one of lines" }
+  "{indent}Without {left_out} {line_numbers(archive, named)}, the other clues about these events agree.\n"
     + "{indent}That is where to look for a typing slip. It doesn't say who is right.\n\n"
 }
 
 fn explain(calendar: Calendar, archive: Archive, conflict: [ClueId]) -> Text {
-  lines = conflict.map(id => "{archive.clues[id].line}")
-  match lines {
-    [only] => "{indent}Line {only} doesn't fit in the calendar.\n"
-    [first, second] => "{indent}Lines {first} and {second} can't both be true.\n"
+  lines = line_numbers(archive, conflict)
+  match conflict.size {
+    1 => "{indent}Line {lines} doesn't fit in the calendar.\n"
+    2 => "{indent}Lines {lines} can't both be true.\n"
     else => {
-      var text = "{indent}Lines {listed(lines)} can't all be true.\n"
+      var text = "{indent}Lines {lines} can't all be true.\n"
       for id in conflict {
         if without(calendar, archive, conflict, id) is some(note) { text.add("{indent}  {note}\n") }
       }
@@ -113,11 +109,12 @@ fn explain(calendar: Calendar, archive: Archive, conflict: [ClueId]) -> Text {
 }
 
 fn what_is_kept(archive: Archive, standing: [ClueId]) -> Text {
-  lines = standing.map(id => "{archive.clues[id].line}")
-  match lines {
-    [] => ""
-    [only] => "{indent}Line {only} is documented, so the timeline keeps it.\n"
-    else => "{indent}Lines {listed(lines)} are documented, so the timeline keeps them.\n"
+  if standing.is_empty() { return "" }
+  lines = line_numbers(archive, standing)
+  if standing.size == 1 {
+    "{indent}Line {lines} is documented, so the timeline keeps it.\n"
+  } else {
+    "{indent}Lines {lines} are documented, so the timeline keeps them.\n"
   }
 }
 

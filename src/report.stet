@@ -21,37 +21,46 @@ fn labeled(label: Str, rows: [Text]) -> Text {
 }
 
 fn quoted(archive: Archive, ids: [ClueId]) -> List<Text> {
-  ids.map(id => {
-    clue = archive.clues[id]
-    "line {clue.line}, {clue.credit}: {clue.statement}"
-  })
+  ids.map(id => "{archive.clues[id].heading()} {archive.clues[id].statement}")
 }
+
+// The clues behind a bound, and the end of the calendar that it's counted from, if any.
+data Reasons { clues: List<ClueId> = [], calendar_end: Side? = none }
 
 // A bound is counted from a date that somebody gave, or else from an end of the calendar. Only its
 // first reason can be that date. A later one just moves the bound on to another of its own dates.
-fn reasons_for(archive: Archive, side: Side, found: Bound?) -> List<Text> {
-  bound = found else return []
-  var rows = quoted(archive, bound.reasons)
-  if not bound.reasons.first_items(1).any(id => gives_a_date(archive.clues[id], side)) {
+fn reasons_for(archive: Archive, side: Side, found: Bound?) -> Reasons {
+  bound = found else return Reasons {}
+  is_dated = bound.reasons.first_items(1).any(id => gives_a_date(archive.clues[id], side))
+  Reasons { clues: bound.reasons, calendar_end: if is_dated { none } else { side } }
+}
+
+fn Reasons.are_same_as(self, other: Reasons) -> Bool {
+  @calendar_end == other.calendar_end and @clues.sorted() == other.clues.sorted()
+}
+
+fn Reasons.rows(self, archive: Archive) -> List<Text> {
+  var rows = quoted(archive, @clues)
+  if @calendar_end is some(side) {
     rows.insert(0, "the {if side is :earliest { "start" } else { "end" }} of the calendar")
   }
 
   rows
 }
 
-// `own_clues` are the kept clues that begin with the event. Those behind neither bound are
-// listed too, since they may rule out days inside the range, and so that no clue goes unprinted.
+// `own_clues` are the kept clues that begin with the event. Those behind neither bound are listed
+// too, since they may rule out days inside the range, and so that no clue goes unprinted.
 fn evidence(archive: Archive, range: Range, own_clues: [ClueId]) -> Text {
   earliest = reasons_for(archive, :earliest, range.earliest)
   latest = reasons_for(archive, :latest, range.latest)
-  behind_bounds = if earliest.sorted() == latest.sorted() {
-    labeled("both", earliest)
+  behind_bounds = if earliest.are_same_as(latest) {
+    labeled("both", earliest.rows(archive))
   } else {
-    labeled("earliest", earliest) + labeled("latest", latest)
+    labeled("earliest", earliest.rows(archive)) + labeled("latest", latest.rows(archive))
   }
 
-  others = quoted(archive, own_clues).filter(row => not earliest.has(row) and not latest.has(row))
-  behind_bounds + labeled("also", others)
+  others = own_clues.filter(id => not earliest.clues.has(id) and not latest.clues.has(id))
+  behind_bounds + labeled("also", quoted(archive, others))
 }
 
 // Returns, for each event, the numbers of the disputes that name it.
@@ -88,9 +97,7 @@ pub fn write_report(calendar: Calendar, archive: Archive, findings: Findings) ->
     }
 
     text.add(evidence(archive, ranges[event], by_event.get(event) else []))
-    for number in numbers[event] {
-      text.add("    {"disputed".pad_end(label_width)}see conflict {number}\n")
-    }
+    for number in numbers[event] { text.add(labeled("disputed", ["see conflict {number}"])) }
   }
 
   if disputes.is_empty() { return text + "\nNo conflicts.\n" }
