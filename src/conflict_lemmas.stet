@@ -161,7 +161,7 @@ proof fn still_assumes(
     and every known in earlier { search.clashes.has(known) }
   require every id in credible(version, earlier) { id < is_assumed.size and is_assumed[id] }
   claim every id in credible(version, search.clashes) { id < is_assumed.size and is_assumed[id] }
-  claim clash.size > 0
+  claim clash.size > 0 and clash.has(clash[0])
   claim if are_among(clash, version) {
     not can_agree(search.calendar, search.archive, search.standing + version)
       and every id in credible(version, search.clashes) { not clash.has(id) }

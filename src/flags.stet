@@ -19,7 +19,8 @@ pub fn set_flags(edit flags: List<Bool>, chosen: [ClueId], value: Bool) {
   }
 
   // A loop that keeps changing flags to one value comes to an end.
-  claim flags == old flags or count_unlike(flags, value) < count_unlike(old flags, value)
+  claim count_unlike(flags, value) < count_unlike(old flags, value)
+    or (flags == old flags and every id in chosen { flags[id] == value })
 
   for done, id in chosen {
     invariant flags == old flags or count_unlike(flags, value) < count_unlike(old flags, value)

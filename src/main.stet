@@ -60,7 +60,8 @@ fn main() -> u8 {
   }
 
   findings = find_conflicts(calendar, archive)
-  io.with_stdout(add => add(write_report(calendar, archive, findings))) catch e {
+  text = write_report(calendar, archive, findings)
+  io.with_stdout(add => add(text)) catch e {
     return complain(:broken, "the output is incomplete: {e}")
   }
 
