@@ -1,8 +1,7 @@
 import random
 import ./clues { read_archive }
 import ./samples {
-  Line, Lines, MarkedLine, MarkedLines, archive_of, lines_with_different_phrases, marked_archive,
-  sample_calendar,
+  Line, Lines, MarkedLine, MarkedLines, archive_of, lines_with_different_phrases, sample_calendar,
 }
 
 fn findings_in(lines: [Str]) -> Findings {
@@ -130,7 +129,7 @@ const tied_lines = [
   "Di: [a] the same day as [d]",
 ]
 
-// This is a limit of the search, which NOTES.md allows. Both answers keep every rule.
+// This is a limit of the search, which README.md allows. Both answers keep every rule.
 test "names break a tie between clues that have the same phrase" {
   expect findings_in(tied_lines).kept == []
   expect renamed(tied_lines, "[c]", "[z]").kept == [3]
@@ -140,7 +139,7 @@ test "a capital letter doesn't break that tie" {
   expect renamed(tied_lines, "Di: [d]", "Di: [D]") == findings_in(tied_lines)
 }
 
-// Types the same clue in one of the other ways that NOTES.md allows.
+// Types the same clue in one of the other ways that README.md allows.
 fn retyped(edit rng: random.Rng, line: Line) -> Text {
   match rng.below(4) {
     0 => line.text().upper_ascii()
@@ -224,7 +223,7 @@ test "a memory that two documents rule out is in one conflict" {
 
 test "documents are weighed as if they were the whole file" (lines: MarkedLines) {
   calendar = sample_calendar()
-  findings = find_conflicts(calendar, marked_archive(calendar, lines))
+  findings = find_conflicts(calendar, archive_of(calendar, lines))
   documents = List.filled_by(lines.size, id => ClueId(id)).filter(id => lines[id].is_documented)
   alone = find_conflicts(calendar, archive_of(calendar, documents.map(id => lines[id].line)))
   expect findings.standing == alone.kept.map(at => documents[at])
@@ -234,7 +233,7 @@ test "documents are weighed as if they were the whole file" (lines: MarkedLines)
 }
 
 fn conflict_texts(calendar: Calendar, lines: [MarkedLine]) -> List<List<Text>> {
-  findings = find_conflicts(calendar, marked_archive(calendar, lines))
+  findings = find_conflicts(calendar, archive_of(calendar, lines))
   findings.conflicts.map(conflict => conflict.map(id => lines[id].text()).sorted()).sorted()
 }
 
@@ -249,7 +248,7 @@ test "moving a line changes no conflict, nor the documents in it" (lines: Marked
 
 test "a clue that's in no conflict changes none" (lines: MarkedLines) {
   calendar = sample_calendar()
-  conflicts = find_conflicts(calendar, marked_archive(calendar, lines)).conflicts
+  conflicts = find_conflicts(calendar, archive_of(calendar, lines)).conflicts
   expected = conflict_texts(calendar, lines)
   for id in 0..lines.size {
     if conflicts.any(conflict => conflict.has(id)) { continue }

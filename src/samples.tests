@@ -29,36 +29,39 @@ pub table Relation | text: Str {
   aged_one         | "at age 1 from"
 }
 
+// A sample that can be written as a line of a file.
+pub trait Typed { text(self) -> Text }
+
 pub type Saying = dates(Dating) | relates(Relation, to_next: Bool)
 pub data Line { narrator: Narrator, event: Happening, saying: Saying }
 pub type Lines = List<Line> where it.size <= 12
 
-pub fn Line.text(self) -> Text {
-  phrase = match @saying {
-    :dates(dating) => "{dating.text}"
-    :relates(relation, to_next) => {
-      other = Happening.all[(Int(@event) + if to_next { 1 } else { 2 }) % 3]
-      "{relation.text} [{other.name}]"
+pub Line is Typed {
+  fn text(self) -> Text {
+    phrase = match @saying {
+      :dates(dating) => "{dating.text}"
+      :relates(relation, to_next) => {
+        other = Happening.all[(Int(@event) + if to_next { 1 } else { 2 }) % 3]
+        "{relation.text} [{other.name}]"
+      }
     }
+
+    "{@narrator.name}: [{@event.name}] {phrase}"
   }
-
-  "{@narrator.name}: [{@event.name}] {phrase}"
-}
-
-pub fn sample_calendar() -> Calendar { Calendar.load(1946, 1961) }
-
-pub fn archive_of(calendar: Calendar, lines: [Line]) -> Archive {
-  read_archive(calendar, lines.map(line => line.text()).join("\n"))
 }
 
 pub data MarkedLine { line: Line, is_documented: Bool }
 pub type MarkedLines = List<MarkedLine> where it.size <= 12
 
-pub fn MarkedLine.text(self) -> Text {
-  if @is_documented { "{@line.text()} (documented)" } else { @line.text() }
+pub MarkedLine is Typed {
+  fn text(self) -> Text {
+    if @is_documented { "{@line.text()} (documented)" } else { @line.text() }
+  }
 }
 
-pub fn marked_archive(calendar: Calendar, lines: [MarkedLine]) -> Archive {
+pub fn sample_calendar() -> Calendar { Calendar.load(1946, 1961) }
+
+pub fn archive_of<T: Typed>(calendar: Calendar, lines: [T]) -> Archive {
   read_archive(calendar, lines.map(line => line.text()).join("\n"))
 }
 
