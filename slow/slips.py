@@ -9,7 +9,8 @@ from pathlib import Path
 
 sys.dont_write_bytecode = True
 sys.path.insert(0, str(Path(__file__).resolve().parents[1] / "test"))
-from large import check_named, check_ranges, invent, run_mistyped, with_register_marked
+from program import run
+from projects import check_named, check_ranges, invent, with_register_marked
 
 # The SHA-256 of the report when each of these lines has `before` for `after`, less the lines that say where to look.
 KNOWN_REPORTS = {
@@ -25,6 +26,14 @@ SLIPS = {
     "count": (r"(?<=age )\d\d|\d\d(?= years)", lambda meant: meant[0]),
     "event": (r"(?<=event )\d{4}", lambda meant: str(int(meant[1:]))),
 }
+
+
+def run_mistyped(lines, line, mistyped, seconds):
+    try:
+        return run(lines[:line - 1] + [mistyped] + lines[line:], seconds=seconds)
+    except Exception as error:
+        error.add_note(f"with line {line} typed as {mistyped}")
+        raise
 
 
 def check_known(line):

@@ -1,15 +1,15 @@
 #!/usr/bin/env python3
 """Puts dates joined by "or" in drawn.py's files and in large.py's project, and checks the reports in the same ways."""
 import random
-import re
 import sys
 from collections import Counter
 
 sys.dont_write_bytecode = True
 from drawn import check, draw, draw_retold
 from judge import ALTERNATIVES
-from large import check_ranges, headings_in, invent, run
 from marked import draw_marked
+from program import run
+from projects import check_ranges, headings_in, invent
 
 
 def draw_unsure(rng):
@@ -38,14 +38,15 @@ def check_large(rng, event_count):
         return [f"Unsure: [event {event}] in {' or '.join(map(str, rng.sample(years, len(years))))}"
                 for event, years in enumerate(offered)]
 
-    report = run(lines + in_any_order(), 0)
+    report = run(lines + in_any_order(), exit_code=0)
     check_ranges(report, days)
-    assert headings_in(run(lines + in_any_order(), 0)) == headings_in(report), "the order of the dates changed a range"
+    reordered = run(lines + in_any_order(), exit_code=0)
+    assert headings_in(reordered) == headings_in(report), "the order of the dates changed a range"
 
 
 def check_long_clue():
     odd_years = " or ".join(f"{year:04}" for year in range(9999, 0, -2))
-    report = run([f"Ann: [event 0] in {odd_years}", "Bob: [event 0] between 1950 and 1954"], 0)
+    report = run([f"Ann: [event 0] in {odd_years}", "Bob: [event 0] between 1950 and 1954"], exit_code=0)
     assert headings_in(report) == [("1951-01-01 to 1953-12-31", "0")]
 
 

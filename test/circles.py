@@ -1,11 +1,12 @@
 #!/usr/bin/env python3
-"""Mistypes one line of a project whose narrators put events in order, which makes hundreds of circles."""
+"""Adds one mistyped line to a project whose narrators put events in order, which makes hundreds of circles."""
 import random
 import sys
 from datetime import date, timedelta
 
 sys.dont_write_bytecode = True
-from large import check_named, check_ranges, run_mistyped
+from program import run
+from projects import check_named, check_ranges
 
 # Each of these is true of an event that came so many days after another.
 PHRASES = {
@@ -26,10 +27,10 @@ def check_slip(event_count, kinds, dating, seed):
         for earlier, later in zip(told, told[1:]):
             phrase = PHRASES[wording.choice(kinds)]((days[later] - days[earlier]).days)
             lines.append(f"N{narrator}: [event {later}] {phrase} [event {earlier}]")
-    slip = len(lines) + 1
+    lines.append(f"X: [event {event_count - 3}] before [event 2]")
     try:
-        report = run_mistyped(lines, slip, f"X: [event {event_count - 3}] before [event 2]", 30)
-        check_named(report, slip)
+        report = run(lines, exit_code=1, seconds=30)
+        check_named(report, len(lines))
         check_ranges(report, days)
     except Exception as error:
         error.add_note(f"with {event_count} events, {kinds}, dating {dating!r} and seed {seed}")

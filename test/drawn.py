@@ -1,14 +1,13 @@
 #!/usr/bin/env python3
 """Draws tangled files of clues, and has judge.py check all that the built program says about each."""
-import os
 import random
 import re
-import subprocess
 import sys
 from collections import Counter
 
 sys.dont_write_bytecode = True
 from judge import DATINGS, RELATIONS, Clue, agree, range_of
+from program import run
 
 
 def draw(rng):
@@ -41,16 +40,12 @@ def typed(clue):
     return f"{clue.source}: [{clue.event}] {clue.phrase}{other}{mark}"
 
 
-def run(clues):
-    return subprocess.run([os.environ["PROGRAM"]], input="\n".join(map(typed, clues)), capture_output=True, text=True)
-
-
 def what_stands(clues):
     """Asks the program which of the documented clues it keeps if they're the whole file, and aren't marked."""
     documents = [clue for clue in clues if clue.is_documented]
     if not documents:
         return []
-    disputes = run([clue._replace(is_documented=False) for clue in documents]).stdout.partition("\nCONFLICTS\n")[2]
+    disputes = run(typed(clue._replace(is_documented=False)) for clue in documents).partition("\nCONFLICTS\n")[2]
     return [clue for line, clue in enumerate(documents, 1) if f"line {line}, {clue.source}:" not in disputes]
 
 
@@ -184,20 +179,19 @@ def check_timeline(text, clues, standing, kept, numbers):
 
 def check(clues, seen):
     """Returns the conflicts that are shown."""
-    text = "\n".join(map(typed, clues))
-    done = run(clues)
-    standing = what_stands(clues)
+    lines, report = list(map(typed, clues)), ""
     try:
-        assert (done.returncode, done.stderr) == (0 if agree(clues) else 1, "")
-        assert done.stdout.endswith("\nNo conflicts.\n") == (done.returncode == 0)
-        timeline, _, disputes = done.stdout.removesuffix("\nNo conflicts.\n").partition("\nCONFLICTS\n")
+        report = run(lines)
+        assert report.endswith("\nNo conflicts.\n") == agree(clues), "the verdict is wrong"
+        standing = what_stands(clues)
+        timeline, _, disputes = report.removesuffix("\nNo conflicts.\n").partition("\nCONFLICTS\n")
         numbers = check_conflicts(disputes, clues, standing, seen)
         conflicts = [conflict for number in numbers for conflict in number]
         kept = [clue for clue in clues if clue in standing or not any(clue in conflict for conflict in conflicts)]
         check_room(clues, standing, kept, conflicts)
         check_timeline(timeline, clues, standing, kept, numbers)
     except Exception as error:
-        error.add_note(f"\n{text}\n\n{done.stdout}{done.stderr}")
+        error.add_note("\n".join(["", *lines, "", report]))
         raise
     return conflicts
 
