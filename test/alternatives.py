@@ -1,33 +1,25 @@
 #!/usr/bin/env python3
-"""Puts dates joined by "or" in drawn.py's files and in large.py's project, and checks the reports in the same ways."""
+"""Puts dates joined by "or" in drawn files and in a large project, and checks the built program's reports."""
 import random
 import sys
-from collections import Counter
 
 sys.dont_write_bytecode = True
-from drawn import check, draw, draw_retold
+from audit import check_files
+from drawings import draw_unsure
 from judge import ALTERNATIVES
-from marked import draw_marked
 from program import run
 from projects import check_ranges, headings_in, invent
 
 
-def draw_unsure(rng):
-    clues = rng.choice([draw, draw_retold, draw_marked])(rng)
-    return [clue if clue.other or rng.random() < 0.4 else clue._replace(phrase=rng.choice(list(ALTERNATIVES)))
-            for clue in clues]
+def unsure_in(*lists):
+    return [clue for clues in lists for clue in clues if clue.phrase in ALTERNATIVES]
 
 
-def check_drawn(rng, file_count):
-    seen = Counter()
-    for _ in range(file_count):
-        clues = draw_unsure(rng)
-        disputed = {clue for conflict in check(clues, Counter()) for clue in conflict}
-        unsure = {clue for clue in clues if clue.phrase in ALTERNATIVES}
-        seen["agreement"] += bool(unsure) and not disputed
-        seen["disputed"] += bool(unsure & disputed)
-        seen["documented"] += any(clue.is_documented for clue in unsure & disputed)
-    assert min(seen.values()) >= 5, f"too few of the files were of some kind: {seen}"
+KINDS = {
+    "agreement": lambda file: bool(unsure_in(file.clues)) and not file.conflicts,
+    "disputed": lambda file: bool(unsure_in(*file.conflicts)),
+    "documented": lambda file: any(clue.is_documented for clue in unsure_in(*file.conflicts)),
+}
 
 
 def check_large(rng, event_count):
@@ -52,7 +44,7 @@ def check_long_clue():
 
 def main(file_count=90, seed=1):
     rng = random.Random(seed)
-    check_drawn(rng, file_count)
+    check_files([draw_unsure(rng) for _ in range(file_count)], KINDS)
     check_large(rng, 4000)
     check_long_clue()
 

@@ -1,33 +1,24 @@
 #!/usr/bin/env python3
-"""Marks some clues of drawn.py's files as documented, and checks the reports in the same way."""
+"""Draws files in which some clues are documented, and checks all that the built program says about each."""
 import random
 import sys
-from collections import Counter
-from concurrent.futures import ThreadPoolExecutor
 
 sys.dont_write_bytecode = True
-from drawn import check, draw, draw_retold
+from audit import check_files
+from drawings import draw_marked
 
-
-def draw_marked(rng):
-    clues = rng.choice([draw, draw, draw_retold])(rng)
-    share = rng.choice([0.2, 0.5, 0.8])
-    return [clue._replace(is_documented=rng.random() < share) for clue in clues]
+KINDS = {
+    "quarrel": lambda file: any(all(clue.is_documented for clue in conflict) for conflict in file.conflicts),
+    "lines named": lambda file: sum(bool(dispute.named) for dispute in file.disputes),
+    "three lines kept": lambda file: sum(len(dispute.standing) >= 3 for dispute in file.disputes),
+    "document under two numbers":
+        lambda file: sum(sum(clue in dispute.standing for dispute in file.disputes) > 1 for clue in file.clues),
+}
 
 
 def main(file_count=120, seed=1):
     rng = random.Random(seed)
-    files = [draw_marked(rng) for _ in range(file_count)]
-    counts = [Counter() for _ in files]
-    with ThreadPoolExecutor(3) as pool:
-        found = list(pool.map(check, files, counts))
-    seen = Counter()
-    for conflicts, kinds in zip(found, counts):
-        seen["three lines kept"] += kinds["three lines kept"]
-        seen["document under two numbers"] += kinds["document under two numbers"]
-        seen["lines named"] += kinds["one line named"] + kinds["several lines named"]
-        seen["quarrel"] += any(all(clue.is_documented for clue in conflict) for conflict in conflicts)
-    assert min(seen.values()) >= 5, f"too few of the files were of some kind: {seen}"
+    check_files([draw_marked(rng) for _ in range(file_count)], KINDS)
 
 
 if __name__ == "__main__":
