@@ -13,6 +13,8 @@ from program import run
 from projects import check_named, check_ranges, invent, with_register_marked
 
 # The SHA-256 of the report when each of these lines has `before` for `after`, less the lines that say where to look.
+# A change to the report's words, to the search or to `invent` changes them. If that was meant, and the scripts in test/
+# pass, run `PROGRAM=tmp/recollect slow/slips.py --digests` and paste what it prints here.
 KNOWN_REPORTS = {
     1560: "b77feddd6923f92554c52596032fcad070bb139626c480d5fb4381da48e82601",
     2694: "e5a17ee256d774a9a38bd1febb1244205063f210260df05acef3339305776284",
@@ -36,11 +38,19 @@ def run_mistyped(lines, line, mistyped, seconds):
         raise
 
 
-def check_known(line):
+def digest_for(line):
     _, lines = invent(random.Random(1), 4000)
     report = run_mistyped(lines, line, lines[line - 1].replace("after", "before"), 60)
-    rest = check_named(report, line)
-    assert hashlib.sha256(rest.encode()).hexdigest() == KNOWN_REPORTS[line], f"the report for line {line} has changed"
+    return hashlib.sha256(check_named(report, line).encode()).hexdigest()
+
+
+def check_known(line):
+    assert digest_for(line) == KNOWN_REPORTS[line], f"the report for line {line} has changed"
+
+
+def print_digests():
+    for line in KNOWN_REPORTS:
+        print(f'    {line}: "{digest_for(line)}",')
 
 
 def check_drawn(kind, seed):
@@ -79,4 +89,7 @@ def main(draw_count=2):
 
 
 if __name__ == "__main__":
-    main(*map(int, sys.argv[1:]))
+    if sys.argv[1:] == ["--digests"]:
+        print_digests()
+    else:
+        main(*map(int, sys.argv[1:]))
