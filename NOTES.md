@@ -38,16 +38,14 @@ And these are the program's own:
 - `the 1900s` may be a decade or a century, and neither is ruled out. So `in the 1900s` runs to 1999,
   and `after the 1900s` starts in 1910.
 - As a number, `2 or 5` means 2 to 5.
-- Each date beside an `or` is read by itself, so `in spring 1952 or 1953` allows all of 1953.
 - A comma doesn't stand for `or`, so `in 1951, 1952 or 1953` is a bad line.
 - Someone born on February 29 has a birthday on March 1 in other years.
 - An event can't be dated from itself, even under another spelling that matches.
 - Parentheses after a source have to be closed.
 - Characters that can't be seen, such as soft hyphens, joiners and byte-order marks, are ignored and
   aren't printed.
-- "The", "of" and commas after words are ignored in a phrase, apart from the comma that README.md
-  refuses. Numbers up to twelve may be words.
-- If any line is bad, all the bad lines are reported and no timeline is printed.
+- A comma after a word is ignored in a phrase, apart from the one that README.md refuses.
+- Numbers up to twelve may be words.
 - A bound that's counted from the start or the end of the calendar says so, above its clues.
 - The timeline is in order of earliest day, or of latest day where there's no earliest. Undated
   events come last.

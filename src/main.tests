@@ -43,6 +43,10 @@ test "clues are read from the file that's named" with scenarios {
   })
 }
 
+test "the examples that README.md shows" with scenarios {
+  expect_example("readme/{each("first", "conflict")}")
+}
+
 test "no clues make an empty timeline" with scenarios {
   expect_run("", reported("TIMELINE\n\nNo conflicts.\n"))
 }
