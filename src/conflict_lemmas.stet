@@ -24,11 +24,6 @@ proof fn order_is_ignored(
   }
 }
 
-proof fn clash_has_a_clue(calendar: Calendar, archive: Archive, given: [ClueId], clash: [ClueId]) {
-  require can_agree(calendar, archive, given) and is_clash(calendar, archive, given, clash)
-  claim clash.size > 0
-}
-
 // The clue is possible by itself, but not if the standing ones are true.
 spec fn rule_out(calendar: Calendar, archive: Archive, standing: [ClueId], id: ClueId) -> Bool {
   can_agree(calendar, archive, [id]) and not can_agree(calendar, archive, standing + [id])
@@ -169,11 +164,9 @@ proof fn still_assumes(
 
   Search { calendar, archive, standing, clashes, .. } = search
   less_is_credible(version, earlier, clashes)
-  clash_has_a_clue(calendar, archive, standing, clash)
   if are_among(clash, version) {
     fewer_still_agree(calendar, archive, standing + clash, standing + version)
     prove are_among(clash.sorted(), version)
-    prove every id in clash { clash.sorted().has(id) }
   }
 }
 

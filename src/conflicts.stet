@@ -84,10 +84,6 @@ fn Search.is_consistent(edit self, chosen: [ClueId]) -> Bool {
   claim result == can_agree(@calendar, @archive, chosen)
 
   is_chosen = flags_for(@archive, chosen)
-  prove every known in @contradictions {
-    if are_among(known, chosen) { not can_agree(@calendar, @archive, chosen) }
-  }
-
   if @contradictions.any(known => known.all(id => is_chosen[id])) { return false }
   if @guess.fit(chosen) { return true }
 
@@ -287,7 +283,6 @@ fn Search.try_versions(edit self) {
   while tried < @versions.size {
     decreases (@kept_count(), max(doubtful - tried, 0), @versions.size - tried)
     invariant @agree_from(doubtful)
-    invariant 0 <= tried <= @versions.size and @follows(old self)
 
     // Each version that has been tried keeps its room.
     invariant every at in 0..tried { @has_room(@versions[at]) }

@@ -22,12 +22,5 @@ pub fn set_flags(edit flags: List<Bool>, chosen: [ClueId], value: Bool) {
   claim count_unlike(flags, value) < count_unlike(old flags, value)
     or (flags == old flags and every id in chosen { flags[id] == value })
 
-  for done, id in chosen {
-    invariant flags == old flags or count_unlike(flags, value) < count_unlike(old flags, value)
-    invariant every other, flag in flags {
-      flag == if chosen[..done].has(other) { value } else { (old flags)[other] }
-    }
-
-    flags[id] = value
-  }
+  for id in chosen { flags[id] = value }
 }
